@@ -1,0 +1,34 @@
+// This small frame is shared by the tests of the rules. K is the knot, and the digits are the
+// pegs at which the rows start.
+//
+//     o  o  K
+//        o  0-----+  o
+//           +-----1
+//        o  2-----+
+import ./frame { Frame }
+import ./motif { Motif }
+import ./peg { Peg }
+import ./puzzle { Puzzle }
+import ./winding { Winding }
+
+pub fn at(x: Int, y: Int) -> Peg { Peg { x, y } }
+
+pub fn small_frame() -> Frame {
+  Frame {
+    width: 9,
+    row_count: 3,
+    side_pegs: [at(-8, 0), at(-4, 0), at(-4, 3), at(-4, 9), at(13, 3)],
+  }
+}
+
+pub fn wound(pegs: [Peg]) -> Winding {
+  var winding = Winding(small_frame())
+  for peg in pegs { winding.lead(peg) }
+  winding
+}
+
+// The dyer's turns are 4 + 5, 4 + 5 and 3 long.
+pub fn small_puzzle() -> Puzzle {
+  motif = Motif.parse("i.. mm. .io") else panic("the sample motif is wrong")
+  Puzzle.dye(motif, wound([at(-4, 0), at(0, 3), at(13, 3), at(9, 6), at(0, 9)]))
+}
