@@ -6,6 +6,7 @@
 //           +-----1
 //        o  2-----+
 import ./frame { Frame }
+import ./game { Game }
 import ./motif { Motif }
 import ./peg { Peg }
 import ./puzzle { Puzzle }
@@ -32,3 +33,5 @@ pub fn small_puzzle() -> Puzzle {
   motif = Motif.parse("i.. mm. .io") else panic("the sample motif is wrong")
   Puzzle.dye(motif, wound([at(-4, 0), at(0, 3), at(13, 3), at(9, 6), at(0, 9)]))
 }
+
+pub fn played(moves: [Peg]) -> Game { Game.replay(small_puzzle(), moves) }

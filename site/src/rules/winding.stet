@@ -66,8 +66,8 @@ pub fn Winding.refusal(self, peg: Peg) -> Refusal? {
   tip = @tip()
   if @is_finished() { return :finished }
   if peg != @goal() and not @frame.is_beside(@next_row(), peg) { return :out_of_turn }
-  if span(tip, peg) is none { return :crooked }
   if peg != @goal() and not @frame.side_pegs.has(peg) { return :out_of_turn }
+  if span(tip, peg) is none { return :crooked }
   if @holds(peg) { return :taken }
   if @frame.side_pegs.any(other => other.is_between(tip, peg)) { return :blocked }
   none

@@ -1,0 +1,85 @@
+// A game is a puzzle's thread, and as much of it as the player has wound.
+import ./peg { Peg, span }
+import ./puzzle { Puzzle }
+import ./winding { Refusal, Winding }
+
+// `moves` has the pegs that the player chose, which is all that's needed to wind it again.
+pub type Game {
+  pub readonly puzzle: Puzzle,
+  pub readonly winding: Winding,
+  pub readonly moves: List<Peg>,
+}
+  claim @winding.frame == @puzzle.solution.frame
+  // Nobody winds more thread than there is.
+  claim @winding.used() <= @puzzle.thread.length()
+
+pub fn Game.new(take puzzle: Puzzle) -> Game {
+  Game { winding: Winding(puzzle.solution.frame), puzzle, moves: [] }
+}
+
+// Winds a puzzle's thread round some pegs, as far as the first that the rules refuse.
+pub fn Game.replay(take puzzle: Puzzle, moves: [Peg]) -> Game {
+  claim result.puzzle.thread == puzzle.thread
+
+  Game(puzzle).after(moves)
+}
+
+// Says why the thread can't go to a peg next, or returns none if it can.
+pub fn Game.refusal(self, peg: Peg) -> Refusal? {
+  if @winding.refusal(peg) is some(reason) { return reason }
+  length = span(@winding.tip(), peg) else return :crooked
+  crossing = if peg == @winding.goal() { @winding.frame.width } else { 0 }
+  if length + crossing > @thread_left() { :out_of_thread } else { none }
+}
+
+pub fn Game.reachable(self) -> List<Peg> {
+  @winding.reachable().filter(peg => @refusal(peg) is none)
+}
+
+pub fn Game.lead(edit self, peg: Peg) {
+  // Winding never changes the order or the lengths of the bands.
+  claim identical(@puzzle, old @puzzle)
+  claim fails == (old @refusal(peg) is not none)
+  claim if fails { identical(self, old self) } else { @moves == old @moves + [peg] }
+
+  if @refusal(peg) is some(reason) { fail reason }
+  @winding.lead(peg)
+  @moves.push(peg)
+}
+
+// This game as it would be after more moves, as far as the first that the rules refuse.
+pub fn Game.after(self, moves: [Peg]) -> Game {
+  claim identical(result.puzzle, @puzzle)
+
+  var game = self
+  for peg in moves {
+    game.lead(peg) catch _ { break }
+  }
+
+  game
+}
+
+pub fn Game.thread_left(self) -> Int { @puzzle.thread.length() - @winding.used() }
+
+// How much more thread has to be used before the next row, for its bands to land on the motif.
+// It's negative if too much has been used already.
+pub fn Game.slack(self) -> Int {
+  require not @winding.is_finished()
+
+  @puzzle.solution.starts[@winding.next_row()] - @winding.used()
+}
+
+// How much more thread than the dyer the player had used by the start of a row.
+pub fn Game.drift(self, row: Int) -> Int { @winding.starts[row] - @puzzle.solution.starts[row] }
+
+// The moves that are left if the thread is unwound as far as a peg that holds it. A row is wound
+// in one move, so unwinding to either of its pegs leaves it in place.
+pub fn Game.moves_up_to(self, peg: Peg) -> List<Peg> {
+  frame = @winding.frame
+  var last = peg
+  for row in 0..@winding.next_row() {
+    if peg == frame.exit(row) { last = frame.entry(row) }
+  }
+
+  if @moves.find(last) is some(index) { @moves[..index + 1] } else { [] }
+}

@@ -1,0 +1,38 @@
+import ./samples { at, played }
+
+test "slack counts down as thread is taken up" {
+  expect played([]).slack() == 9
+  expect played([at(-4, 3)]).slack() == 4
+  expect played([at(-4, 3), at(-8, 0)]).slack() == -1
+}
+
+test "a short turn leaves more slack for the next" {
+  game = played([at(0, 3)])
+  expect game.drift(0) == -6 and game.slack() == 15
+}
+
+test "a replay stops at the first move that's refused" {
+  expect played([at(-4, 0), at(13, 3), at(0, 3)]).moves == [at(-4, 0)]
+}
+
+test "a row is refused if the thread wouldn't reach its far end" {
+  // This uses 4 + 4 + 5 + 4, 9, 4 + 5 and 9, which leaves 13 of the 57.
+  game = played([at(-4, 0), at(-8, 0), at(-4, 3), at(0, 3), at(13, 3), at(9, 6)])
+  expect game.thread_left() == 13 and game.refusal(at(0, 9)) is none
+  expect game.after([at(-4, 9)]).refusal(at(0, 9)) == :out_of_thread
+}
+
+test "unwinding to a peg keeps the thread on it" {
+  game = played([at(-4, 0), at(0, 3), at(13, 3), at(9, 6)])
+  expect game.moves_up_to(at(0, 0)).is_empty()
+  expect game.moves_up_to(at(-4, 0)) == [at(-4, 0)]
+  expect game.moves_up_to(each(at(0, 3), at(9, 3))) == [at(-4, 0), at(0, 3)]
+}
+
+test "saved moves can be anything, and never cause a panic" (moves: List<Peg>) {
+  expect played(moves).moves.size <= moves.size
+}
+
+test "a peg that is far off the frame is refused before it is measured" {
+  expect played([]).refusal(at(Int.min_value(), 0)) == :out_of_turn
+}
