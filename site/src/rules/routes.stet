@@ -1,0 +1,61 @@
+// Searches for ways into the next row. A route lists the pegs to lead the thread to, and ends
+// with the row's first peg.
+import ./peg { Peg, span }
+import ./winding { Winding }
+
+// The winding after one more move, which has to be a legal one.
+pub fn led_to(winding: Winding, peg: Peg) -> Winding {
+  var next = winding
+  next.lead(peg) catch reason { panic("a move that was offered was refused: {reason.name}") }
+  next
+}
+
+pub fn led_along(winding: Winding, route: [Peg]) -> Winding {
+  var next = winding
+  for peg in route { next = led_to(next, peg) }
+  next
+}
+
+type Trail { winding: Winding, route: List<Peg>, length: Int }
+
+// Returns none if there's no way into the next row. This is Dijkstra's search.
+pub fn shortest(winding: Winding) -> List<Peg>? {
+  var trails: List<Trail> = [Trail { winding, route: [], length: 0 }]
+  var settled = List<Peg>()
+  while trails.pop() is some(trail) {
+    if trail.winding.next_row() > winding.next_row() { return trail.route }
+    tip = trail.winding.tip()
+    if settled.has(tip) { continue }
+    settled.push(tip)
+    for peg in trail.winding.reachable() {
+      if settled.has(peg) { continue }
+      length = trail.length + try span(tip, peg)
+      trails.push(Trail { winding: led_to(trail.winding, peg), route: trail.route + [peg], length })
+    }
+
+    trails.sort_by(it => -it.length)
+  }
+
+  none
+}
+
+// Every route that starts the next row when exactly `start` units of thread have been used.
+pub fn arriving_at(winding: Winding, start: Int) -> List<List<Peg>> {
+  goal = winding.goal()
+  var routes = List<List<Peg>>()
+  for peg in winding.reachable() {
+    length = span(winding.tip(), peg) else continue
+    slack = start - winding.used() - length
+    if peg == goal {
+      if slack == 0 { routes.push([peg]) }
+    } else if is_within(peg, goal, slack) {
+      for rest in arriving_at(led_to(winding, peg), start) { routes.push([peg] + rest) }
+    }
+  }
+
+  routes
+}
+
+fn is_within(from: Peg, to: Peg, length: Int) -> Bool {
+  length > 0 and (to.x - from.x).pow(2) + (to.y - from.y).pow(2) <= length.pow(2)
+}
