@@ -11,14 +11,13 @@ import ./winding { Winding }
 // `reach` is the number of columns of side pegs. A detour wanders for up to `steps` pegs before
 // it heads for its row, and uses at most `longest` units of thread.
 pub table Difficulty | label: Str | reach: Int | steps: Int | longest: Int {
-  gentle             | "Gentle"   | 2          | 2          | 17
-  steady             | "Steady"   | 3          | 3          | 22
-  knotty             | "Knotty"   | 3          | 4          | 28
+  gentle             | "Gentle"   | 2          | 2          | 18
+  steady             | "Steady"   | 3          | 3          | 24
+  knotty             | "Knotty"   | 3          | 4          | 30
 }
 
-const peg_density = 0.7
+const peg_density = 0.78
 const spare_peg_chance = 0.2
-const tries_at_a_detour = 20
 
 // The same motif, difficulty and seed always give the same puzzle.
 pub fn make_puzzle(motif: Motif, difficulty: Difficulty, seed: Int) -> Puzzle {
@@ -52,25 +51,22 @@ fn scatter_pegs(motif: Motif, reach: Int, edit rng: Rng) -> Frame {
   Frame { width, row_count: motif.rows.size, side_pegs }
 }
 
-// If no detour turns up, the thread goes straight down to the next row, as it always can.
-fn choose_detour(winding: Winding, difficulty: Difficulty, edit rng: Rng) -> List<Peg> {
-  for _ in 0..tries_at_a_detour {
-    steps = difficulty.steps - rng.below(2)
-    route = wander(winding, steps, edit rng) else continue
-    length = led_along(winding, route).starts[winding.next_row()] - winding.used()
-    if length <= difficulty.longest { return route }
-  }
-
-  [winding.goal()]
-}
-
-fn wander(start: Winding, steps: Int, edit rng: Rng) -> List<Peg>? {
+// Wanders from peg to peg for as long as the row can still be reached on a random allowance.
+fn choose_detour(start: Winding, difficulty: Difficulty, edit rng: Rng) -> List<Peg> {
+  latest_start = start.used() + difficulty.longest - rng.below(difficulty.longest / 2)
   var winding = start, route = List<Peg>()
-  for _ in 0..steps {
-    peg = rng.choice(winding.reachable().filter(it => it != start.goal())) else break
+  for _ in 0..difficulty.steps {
+    var pegs = winding.reachable().filter(peg => peg != start.goal())
+    rng.shuffle(edit pegs)
+    peg = pegs.first_where(it => can_arrive_by(led_to(winding, it), latest_start)) else break
     winding = led_to(winding, peg)
     route.push(peg)
   }
 
-  route + try routes.shortest(winding)
+  route + (routes.shortest(winding) else panic("the dyer wandered into a dead end"))
+}
+
+fn can_arrive_by(winding: Winding, latest_start: Int) -> Bool {
+  route = routes.shortest(winding) else return false
+  led_along(winding, route).starts[winding.next_row()] <= latest_start
 }
