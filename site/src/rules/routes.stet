@@ -59,3 +59,11 @@ pub fn arriving_at(winding: Winding, start: Int) -> List<List<Peg>> {
 fn is_within(from: Peg, to: Peg, length: Int) -> Bool {
   length > 0 and (to.x - from.x).pow(2) + (to.y - from.y).pow(2) <= length.pow(2)
 }
+
+// The winding as it would end with no more detours, or none if it's in a dead end.
+pub fn finished_directly(winding: Winding) -> Winding? {
+  if winding.is_finished() { return winding }
+  var rest = led_along(winding, try shortest(winding))
+  while not rest.is_finished() { rest = led_to(rest, rest.goal()) }
+  rest
+}

@@ -1,11 +1,12 @@
 // A dyed thread. Once it's made, nothing can change it.
 
-pub table Dye | letter: Str | label: Str   | color: Literal {
-  undyed      | "."         | "Undyed"     | "#efe4cb"
-  indigo      | "i"         | "Indigo"     | "#26407c"
-  madder      | "m"         | "Madder"     | "#ad3528"
-  ochre       | "o"         | "Ochre"      | "#c4861a"
-  green       | "g"         | "Leaf green" | "#2f6f55"
+// The tint is the paler color in which a motif is sketched.
+pub table Dye | letter: Str | label: Str   | color: Literal | tint: Literal {
+  undyed      | "."         | "Undyed"     | "#efe4cb"      | "#cfc1a3"
+  indigo      | "i"         | "Indigo"     | "#26407c"      | "#94a3c0"
+  madder      | "m"         | "Madder"     | "#ad3528"      | "#d2917f"
+  ochre       | "o"         | "Ochre"      | "#c4861a"      | "#e0b865"
+  green       | "g"         | "Leaf green" | "#2f6f55"      | "#8fb097"
 }
 
 pub data Band { dye: Dye, start: Int, length: Int }

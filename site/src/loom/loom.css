@@ -1,0 +1,10 @@
+.loom {
+  display: grid;
+  place-items: center;
+  overflow: clip;
+}
+
+#frame {
+  width: 100%;
+  user-select: none;
+}

@@ -1,0 +1,26 @@
+// The frame, with its pegs and its thread.
+import ../play
+import ./board { Board }
+import ./picture { Picture }
+
+pub view Loom() {
+  live board = Board.around(play.frame)
+
+  <div class="loom">
+    <svg
+      id="frame"
+      viewBox="{@board.left} {@board.top} {@board.width} {@board.height}"
+      role="group"
+      aria-label="The frame"
+    >
+      <Picture
+        puzzle={play.puzzle}
+        starts={play.game.winding.starts}
+        outlook={play.outlook?.starts else []}
+      />
+      for peg in play.frame.side_pegs key (peg.x, peg.y) {
+        <circle cx={peg.x} cy={peg.y} r="0.7" fill="tan"/>
+      }
+    </svg>
+  </div>
+}
