@@ -1,12 +1,64 @@
-// The state of the game that's on the frame.
+// The state of the game that's on the frame. Only the moves are stored, and the rules work out
+// everything else from them, so no handler can put the thread in a state that they don't allow.
+import extra/undo
 import ./rules/book
 import ./rules/game { Game }
+import ./rules/peg { Peg }
 import ./rules/routes
+import ./rules/winding { Refusal }
+
+var moves: List<Peg> = []
+pub var history = undo.History<List<Peg>>.new()
+
+// This is the peg that has the pointer or the focus.
+var pointed_at: Peg? = none
+pub var refusal: Refusal? = none
 
 pub live pattern = book.patterns[0]
 pub live puzzle = @pattern.puzzle()
 pub live frame = @puzzle.solution.frame
-pub live game = Game(@puzzle)
+pub live game = Game.replay(@puzzle, @moves)
+pub live reachable = @game.reachable()
+pub live aim = @reachable.first_where(peg => @pointed_at == peg)
 
-// Where the rest of the thread would fall if it took no more detours.
-pub live outlook = routes.finished_directly(@game.winding)
+// Where the rest of the thread would fall if it went to the peg that's aimed at, and then took no
+// more detours.
+pub live outlook = routes.finished_directly(
+  if @aim is some(peg) { routes.led_to(@game.winding, peg) } else { @game.winding }
+)
+
+pub fn point_at(peg: Peg?) { @pointed_at = peg }
+
+// Leads the thread to a free peg, or unwinds it to one that holds it.
+pub fn choose(peg: Peg) {
+  if @game.winding.holds(peg) { change_to(@game.moves_up_to(peg)) } else { lead(peg) }
+}
+
+pub fn lead(peg: Peg) {
+  @refusal = @game.refusal(peg)
+  if @refusal is none { change_to(@game.moves + [peg]) }
+}
+
+pub fn start_over() { change_to([]) }
+
+pub fn step_back() {
+  var wound = @game.moves
+  if @history.undo(edit wound) { show(wound) }
+}
+
+pub fn step_forward() {
+  var wound = @game.moves
+  if @history.redo(edit wound) { show(wound) }
+}
+
+// Makes a change that Undo can take back.
+fn change_to(take wound: List<Peg>) {
+  if wound != @game.moves { @history.record(@game.moves) }
+  show(wound)
+}
+
+fn show(take wound: List<Peg>) {
+  @moves = wound
+  @refusal = none
+  @pointed_at = none
+}

@@ -24,7 +24,7 @@ pub fn strokes(strands: [List<Dye>]) -> List<Stroke> {
     if dye == :undyed { continue }
     (core, stain) = dyed_paths(strands, dye, edit rng)
     if core.is_empty() { continue }
-    layers.push(Stroke { path: stain, color: dye.color, width: fiber_width, opacity: 0.35 })
+    layers.push(Stroke { path: stain, color: dye.tint, width: fiber_width })
     layers.push(Stroke { path: core, color: dye.color, width: fiber_width })
   }
 

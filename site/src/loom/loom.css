@@ -7,4 +7,5 @@
 #frame {
   width: 100%;
   user-select: none;
+  text-rendering: geometricPrecision;
 }

@@ -1,6 +1,8 @@
 // The frame, with its pegs and its thread.
 import ../play
 import ./board { Board }
+import ./cords { Cords }
+import ./pegs { Pegs }
 import ./picture { Picture }
 
 pub view Loom() {
@@ -18,9 +20,8 @@ pub view Loom() {
         starts={play.game.winding.starts}
         outlook={play.outlook?.starts else []}
       />
-      for peg in play.frame.side_pegs key (peg.x, peg.y) {
-        <circle cx={peg.x} cy={peg.y} r="0.7" fill="tan"/>
-      }
+      <Cords/>
+      <Pegs/>
     </svg>
   </div>
 }

@@ -1,0 +1,19 @@
+.peg { outline: none; -webkit-tap-highlight-color: transparent }
+.peg.reachable, .peg.held { cursor: pointer }
+.target { fill: transparent }
+.shadow { fill: #0007 }
+
+.tip .head { fill: #e2543f; stroke: var(--ecru); stroke-width: 0.25 }
+
+.halo { fill: transparent; stroke: transparent; stroke-width: 0.12; transition: all 0.2s }
+.reachable .halo { fill: #f2c35b2e; stroke: var(--gold) }
+.held:hover .halo { stroke: var(--ecru) }
+.reachable:hover .halo, .peg:focus-visible .halo { stroke: white; stroke-width: 0.25 }
+
+.row-head circle { fill: #5b4130; stroke: #b98d5c; stroke-width: 0.12; transition: fill 0.3s }
+.row-head text { fill: var(--ecru); font-size: 1.35px; font-weight: 700; text-anchor: middle; translate: 0 0.47px }
+.row-head.next circle { fill: var(--gold); stroke: #7a5513 }
+.row-head.next text { fill: var(--walnut) }
+.row-head.lined_up circle { fill: #3d7a58; stroke: var(--ecru) }
+.row-head.adrift circle { fill: #a8402f; stroke: var(--ecru) }
+.row-head.lined_up, .row-head.adrift { scale: 0.75 }

@@ -1,0 +1,92 @@
+// Every peg is a button. The one that starts a row also shows how much thread its turn should use.
+import ../play
+import ../rules/direction { Direction }
+import ../rules/frame { knot }
+import ../rules/peg { Peg, span }
+import ../rules/score
+
+pub view Pegs() {
+  <defs>
+    <radialGradient id="wood" cx="0.35" cy="0.3" r="0.8">
+      <stop offset="0" stop-color="#e9c48f"/>
+      <stop offset="1" stop-color="#96622f"/>
+    </radialGradient>
+  </defs>
+  <PegButton peg={knot}/>
+  for peg in play.frame.side_pegs key (peg.x, peg.y) { <PegButton peg={peg}/> }
+  for row in 0..play.frame.row_count { <PegButton peg={play.frame.exit(row)}/> }
+  for row in 0..play.frame.row_count { <PegButton peg={play.frame.entry(row)} row={row}/> }
+}
+
+view PegButton(peg: Peg, row: Int? = none) {
+  live is_reachable = play.reachable.has(peg)
+  live is_held = play.game.winding.holds(peg)
+
+  <g
+    class="peg"
+    class.reachable={@is_reachable}
+    class.held={@is_held}
+    class.tip={peg == play.game.winding.tip()}
+    transform="translate({peg.x} {peg.y})"
+    role="button"
+    tabindex={if @is_reachable { 0 } else { -1 }}
+    aria-label={
+      if @is_reachable {
+        move_label(peg)
+      } else if @is_held {
+        "Unwind to here"
+      } else {
+        "Out of reach"
+      }
+    }
+    on.click={play.choose(peg)}
+    on.keydown.enter={play.choose(peg)}
+    on.keydown.space.prevent={play.choose(peg)}
+    on.pointerenter={play.point_at(peg)}
+    on.pointerleave={play.point_at(none)}
+    on.focus={play.point_at(peg)}
+    on.blur={play.point_at(none)}
+  >
+    <rect class="target" x="-2" y="-1.5" width="4" height="3"/>
+    <circle class="halo" r={if row is none { 1.1 } else { 1.5 }}/>
+    if row is some(number) {
+      <RowHead row={number}/>
+    } else {
+      <circle class="shadow" cx="0.12" cy="0.2" r="0.8"/>
+      <circle class="head" r="0.75" fill="url(#wood)"/>
+    }
+  </g>
+}
+
+fn move_label(peg: Peg) -> Text {
+  winding = play.game.winding
+  direction = Direction.between(winding.tip(), peg) else return ""
+  length = span(winding.tip(), peg) else return ""
+  crossing = if peg == winding.goal() { ", and across row {winding.next_row() + 1}" } else { "" }
+  "{direction.label} {length}{crossing}"
+}
+
+type RowState = later | next | lined_up | adrift
+
+view RowHead(row: Int) {
+  live state = row_state(row)
+
+  <g class="row-head {@state.name}">
+    <circle r="1.2"/>
+    <text>
+      match @state {
+        :later => "{play.puzzle.turn_length(row)}"
+        :next => "{play.game.slack()}"
+        :lined_up => "✓"
+        :adrift => "✗"
+      }
+    </text>
+  </g>
+}
+
+fn row_state(row: Int) -> RowState {
+  next_row = play.game.winding.next_row()
+  if row > next_row { return :later }
+  if row == next_row { return :next }
+  if score.is_lined_up(play.game, row) { :lined_up } else { :adrift }
+}

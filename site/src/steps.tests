@@ -1,0 +1,24 @@
+// These steps are shared by the page tests.
+import test_tabs { BrowserTab, css }
+
+// One winding that makes the first pattern. Its turns are 4 + 5, 4 + 3 + 4, 4 + 6 + 5, 4 + 5 and
+// 5 + 3 + 5 long.
+pub const eye_moves: List<(Int, Int)> = [
+  (-4, 0), (0, 3),
+  (31, 3), (31, 6), (27, 6),
+  (-4, 6), (-4, 12), (0, 9),
+  (31, 9), (27, 12),
+  (-4, 15), (-4, 18), (0, 15),
+]
+
+pub fn peg(x: Int, y: Int) -> Text { css(".peg[transform='translate({x} {y})']") }
+
+pub fn wind(tab: BrowserTab, pegs: [(Int, Int)]) {
+  for (x, y) in pegs { tab.click(peg(x, y)) }
+}
+
+// What the first peg of each row shows.
+pub fn row_heads(tab: BrowserTab) -> Text { tab.texts(css(".row-head text")).join(" ") }
+
+// The path of the thread that's on the side pegs.
+pub fn cord(tab: BrowserTab) -> Text { tab.attribute(css(".twist"), "d") else "" }
