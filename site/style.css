@@ -29,9 +29,16 @@
 
 .masthead h1 { font-size: clamp(1.6rem, 4vw, 2.1rem) }
 
+main { display: grid; grid-template-columns: minmax(0, 1fr); gap: 1rem }
+
+@media (width >= 56rem) {
+  main { grid-template-columns: minmax(0, 1fr) 17.5rem; min-height: clamp(30rem, 100dvh - 10rem, 48rem) }
+}
+
 .stage {
   display: grid;
   grid-template-columns: minmax(0, 1fr);
+  grid-template-rows: auto 1fr auto;
   border: clamp(4px, 1vw, 10px) solid;
   border-color: #a87848 #8f6139 #7a5130;
   border-radius: 14px;
@@ -39,6 +46,19 @@
     repeating-linear-gradient(91deg, #0000 0 9px, #0000000d 10px, #0000 12px 31px, #ffffff06 33px, #0000 37px),
     radial-gradient(ellipse at 50% 30%, #4a3326, var(--walnut) 75%);
   box-shadow: inset 0 2px 14px #0008, 0 10px 24px -12px #0008;
+}
+
+.caption {
+  display: grid;
+  place-items: center;
+  min-height: 3.6rem;
+  margin: 0;
+  padding: 0.4rem 0.75rem;
+  background: #0003;
+  color: var(--ecru);
+  font: clamp(0.98rem, 2.2vw, 1.2rem)/1.25 var(--font-heading);
+  text-align: center;
+  text-wrap: balance;
 }
 
 @media (prefers-reduced-motion: reduce) {

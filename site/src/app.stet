@@ -1,4 +1,5 @@
 import ./loom/loom { Loom }
+import ./panel { Panel }
 
 view Page() {
   <div class="page">
@@ -10,6 +11,7 @@ view Page() {
     </header>
     <main>
       <div class="stage"><Loom/></div>
+      <Panel/>
     </main>
   </div>
 }

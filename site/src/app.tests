@@ -1,5 +1,5 @@
 import test_tabs { css, open_tab }
-import ./steps { cord, eye_moves, peg, row_heads, wind }
+import ./steps { caption, cord, eye_moves, figures, peg, row_heads, wind }
 
 with test_tabs
 
@@ -59,4 +59,59 @@ test "a double click makes one move" {
   tab.double_click(peg(-4, 0))
   tab.double_click(peg(0, 3))
   expect row_heads(tab) == "✓ 11 15 9 13"
+}
+
+test "the page talks a player through a whole winding" {
+  tab = open_tab("/")
+  expect caption(tab).ends_with("in exactly 9.") and figures(tab) == "0 of 5, 0%"
+  wind(tab, eye_moves[..1])
+  expect caption(tab).starts_with("Just right.") and figures(tab) == "0 of 5, 0%"
+  wind(tab, eye_moves[1..3])
+  expect caption(tab) == "Reach the gold peg in exactly 7 more, and row 2 lines up."
+  expect figures(tab) == "1 of 5, 20%"
+  wind(tab, eye_moves[3..])
+  expect caption(tab).starts_with("Every band is in its place.") and figures(tab) == "5 of 5, 100%"
+}
+
+test "a last row that's 4 early loses 8 of the picture's 135 units" {
+  tab = open_tab("/")
+  wind(tab, eye_moves[..11] + [(0, 15)])
+  expect figures(tab) == "4 of 5, 94%" and row_heads(tab) == "✓ ✓ ✓ ✓ ✗"
+  expect caption(tab).starts_with("It's wound, though some bands have drifted.")
+}
+
+test "a peg that's out of reach says why, until the next move" {
+  tab = open_tab("/")
+  wind(tab, [(31, 3)])
+  expect caption(tab).starts_with("That peg isn't part of this turn.")
+  wind(tab, [(-4, 6)])
+  expect caption(tab).starts_with("The thread only runs level")
+  wind(tab, [(-4, 0), (-4, 12)])
+  expect caption(tab) == "Another peg is in the way." and cord(tab) == "M0 0L-4 0"
+  wind(tab, [(0, 3)])
+  expect caption(tab).starts_with("Reach the gold peg")
+}
+
+test "Undo takes back a move or a fresh start, and a new move ends Redo" {
+  tab = open_tab("/")
+  expect tab.is_disabled("Undo") and tab.is_disabled("Start over")
+  wind(tab, eye_moves[..2])
+  tab.click("Start over")
+  expect cord(tab) == ""
+  tab.click("Undo")
+  tab.click("Undo")
+  expect cord(tab) == "M0 0L-4 0"
+  tab.click("Redo")
+  expect figures(tab) == "1 of 5, 20%"
+  wind(tab, [(31, 3)])
+  expect tab.is_disabled("Redo")
+}
+
+test "winding uses up the thread, and never changes its bands" {
+  tab = open_tab("/")
+  lengths = "18 9 23 6 9 6 18 6 3 9 3 6 12 6 9 6 25 9 36"
+  expect tab.texts(css(".skein text")).join(" ") == lengths and tab.is_visible("219 of 219 left")
+  wind(tab, eye_moves[..3])
+  expect tab.texts(css(".skein text")).join(" ") == lengths and tab.is_visible("179 of 219 left")
+  expect tab.attribute(css(".skein g"), "style") == "translate: -40px;"
 }

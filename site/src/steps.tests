@@ -22,3 +22,7 @@ pub fn row_heads(tab: BrowserTab) -> Text { tab.texts(css(".row-head text")).joi
 
 // The path of the thread that's on the side pegs.
 pub fn cord(tab: BrowserTab) -> Text { tab.attribute(css(".twist"), "d") else "" }
+
+pub fn caption(tab: BrowserTab) -> Text { tab.texts(css(".caption")).join("") }
+
+pub fn figures(tab: BrowserTab) -> Text { tab.texts(css(".summary dd")).join(", ") }

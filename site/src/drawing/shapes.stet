@@ -16,6 +16,12 @@ pub view Strokes(strokes: [Stroke]) {
   }
 }
 
+pub view MotifPicture(motif: Motif, ...svg) {
+  <svg viewBox="0 0 {motif.width()} {motif.rows.size * row_gap}" ...>
+    <MotifCells motif={motif}/>
+  </svg>
+}
+
 // A motif with hard edges, as it's drawn on paper.
 pub view MotifCells(motif: Motif, is_pale: Bool = false) {
   for dye in Dye.all {

@@ -9,3 +9,8 @@
   user-select: none;
   text-rendering: geometricPrecision;
 }
+
+@media (width >= 56rem) {
+  .loom { container-type: size }
+  #frame { width: min(100cqw, 100cqh * var(--aspect)) }
+}

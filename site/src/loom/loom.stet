@@ -1,17 +1,30 @@
 // The frame, with its pegs and its thread.
 import ../play
+import ../words
 import ./board { Board }
 import ./cords { Cords }
 import ./pegs { Pegs }
 import ./picture { Picture }
+import ./skein { Skein }
 
 pub view Loom() {
+  live progress = words.progress(play.game)
+
+  <p class="caption" role="status">
+    if play.refusal is some(reason) { {words.refusal(reason)} } else { {@progress} }
+  </p>
+  <PegFrame/>
+  <Skein/>
+}
+
+view PegFrame() {
   live board = Board.around(play.frame)
 
   <div class="loom">
     <svg
       id="frame"
       viewBox="{@board.left} {@board.top} {@board.width} {@board.height}"
+      style.--aspect={F64(@board.width) / F64(@board.height)}
       role="group"
       aria-label="The frame"
     >

@@ -1,0 +1,41 @@
+// The card beside the frame, with the motif, the score and the buttons.
+import icons { Icon }
+import ./drawing/shapes { MotifPicture }
+import ./play
+import ./rules/score
+
+pub view Panel() {
+  <aside class="panel">
+    <Tools/>
+    <div class="summary">
+      <hgroup>
+        <h2>{play.pattern.name}</h2>
+        <p>{play.pattern.difficulty.label}</p>
+      </hgroup>
+      <div class="motif">
+        <MotifPicture motif={play.pattern.motif} role="img" aria-label="The motif to make"/>
+      </div>
+      <dl>
+        <div>
+          <dt>"Rows lined up"</dt>
+          <dd>"{score.rows_lined_up(play.game)} of {play.frame.row_count}"</dd>
+        </div>
+        <div><dt>"Match"</dt><dd>"{score.percent(play.game)}%"</dd></div>
+      </dl>
+    </div>
+  </aside>
+}
+
+view Tools() {
+  <div class="tools">
+    <button disabled={not play.history.can_undo()} on.click={play.step_back()}>
+      <Icon name={icons.undo_2}/>"Undo"
+    </button>
+    <button disabled={not play.history.can_redo()} on.click={play.step_forward()}>
+      <Icon name={icons.redo_2}/>"Redo"
+    </button>
+    <button disabled={play.game.moves.is_empty()} on.click={play.start_over()}>
+      <Icon name={icons.rotate_ccw}/>"Start over"
+    </button>
+  </div>
+}

@@ -1,0 +1,43 @@
+// What the page says about a game.
+import ./rules/game { Game }
+import ./rules/routes
+import ./rules/score
+import ./rules/winding { Refusal }
+
+const how_to_unwind = "Choose a wound peg to unwind to it."
+
+pub table refusal(reason: Refusal) -> Str {
+  :finished      => "Every row is wound. Choose a wound peg to unwind to it."
+  :out_of_turn   => "That peg isn't part of this turn. Choose a ringed one."
+  :crooked       => "The thread only runs level, upright, or on a slant of 4 across and 3 down."
+  :taken         => "That peg already holds the thread."
+  :blocked       => "Another peg is in the way."
+  :out_of_thread => "There isn't enough thread left for that."
+}
+
+pub fn progress(game: Game) -> Text {
+  if game.winding.is_finished() { return ending(game) }
+  row = game.winding.next_row()
+  route = routes.shortest(game.winding)
+    else return "There's no way to row {row + 1} from here. {how_to_unwind}"
+  direct = game.after(route)
+  if direct.winding.next_row() == row {
+    return "There isn't enough thread left to cross row {row + 1}. {how_to_unwind}"
+  }
+
+  drift = direct.drift(row)
+  if drift > 0 {
+    "Even the shortest way into row {row + 1} is now {drift} too long. Unwind, or let it blur."
+  } else if drift == 0 and route.size == 1 {
+    "Just right. Lead the thread to the gold peg, and across row {row + 1}."
+  } else if game.moves.is_empty() {
+    "Lead the thread by the ringed pegs, and reach the gold one in exactly {game.slack()}."
+  } else {
+    "Reach the gold peg in exactly {game.slack()} more, and row {row + 1} lines up."
+  }
+}
+
+fn ending(game: Game) -> Text {
+  if score.percent(game) == 100 { return "Every band is in its place. It's ready to weave." }
+  "It's wound, though some bands have drifted. Weave it as it is, or unwind and try again."
+}

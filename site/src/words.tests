@@ -1,0 +1,15 @@
+import ./rules/samples { at, played }
+
+test "a dead end is pointed out" {
+  expect progress(played([at(-4, 3), at(-4, 9)])).starts_with("There's no way to row 1 from here.")
+}
+
+test "a detour that's too long says by how much" {
+  // The row should start at 9, and this can't reach it before 4 + 3 + 4.
+  expect progress(played([at(-4, 0), at(-4, 3)])).contains("row 1 is now 2 too long")
+}
+
+test "a thread that has run short is pointed out" {
+  game = played([at(-4, 0), at(-8, 0), at(-4, 3), at(0, 3), at(13, 3), at(9, 6), at(-4, 9)])
+  expect progress(game).starts_with("There isn't enough thread left to cross row 3.")
+}
