@@ -11,6 +11,9 @@
   --gold: #f2c35b;
 }
 
+h2 { font-family: var(--font-heading) }
+.page > .alert { margin-bottom: 1rem }
+
 .page {
   max-width: 78rem;
   margin-inline: auto;

@@ -1,5 +1,7 @@
 // The state of the game that's on the frame. Only the moves are stored, and the rules work out
 // everything else from them, so no handler can put the thread in a state that they don't allow.
+import router
+import storage
 import extra/undo
 import ./rules/book
 import ./rules/game { Game }
@@ -7,17 +9,22 @@ import ./rules/peg { Peg }
 import ./rules/routes
 import ./rules/winding { Refusal }
 
-var moves: List<Peg> = []
+// The moves are saved under each pattern's id.
+live windings =
+  storage.slot("windings", Map<Text, List<Peg>>(), on.outside_change: forget_session())
+
 pub var history = undo.History<List<Peg>>.new()
 
 // This is the peg that has the pointer or the focus.
 var pointed_at: Peg? = none
 pub var refusal: Refusal? = none
 
-pub live pattern = book.patterns[0]
+live linked = router.query("pattern")
+pub live is_link_broken = @linked is some(id) and book.find(id) is none
+pub live pattern = book.find(@linked else "") else book.patterns[0]
 pub live puzzle = @pattern.puzzle()
 pub live frame = @puzzle.solution.frame
-pub live game = Game.replay(@puzzle, @moves)
+pub live game = Game.replay(@puzzle, @windings.value.get(@pattern.id) else [])
 pub live reachable = @game.reachable()
 pub live aim = @reachable.first_where(peg => @pointed_at == peg)
 
@@ -26,6 +33,19 @@ pub live aim = @reachable.first_where(peg => @pointed_at == peg)
 pub live outlook = routes.finished_directly(
   if @aim is some(peg) { routes.led_to(@game.winding, peg) } else { @game.winding }
 )
+
+task follow_pattern {
+  restart on @pattern.id
+
+  forget_session()
+}
+
+// Drops whatever belonged to the winding that was on the frame before.
+fn forget_session() {
+  @history.clear()
+  @refusal = none
+  @pointed_at = none
+}
 
 pub fn point_at(peg: Peg?) { @pointed_at = peg }
 
@@ -58,7 +78,8 @@ fn change_to(take wound: List<Peg>) {
 }
 
 fn show(take wound: List<Peg>) {
-  @moves = wound
+  id = @pattern.id
+  @windings.change(it => it[id] = copy wound)
   @refusal = none
   @pointed_at = none
 }

@@ -1,0 +1,43 @@
+import test_tabs { css, open_tab }
+import ./steps { cord, eye_moves, figures, row_heads, wind }
+
+with test_tabs
+
+test "each pattern keeps its own winding, and Undo doesn't reach from one into another" {
+  tab = open_tab("/")
+  wind(tab, eye_moves[..2])
+  tab.click(css("a[href$=fish]"))
+  expect row_heads(tab) == "17 11 15 9 13 13 9" and cord(tab) == "" and tab.is_disabled("Undo")
+  tab.back()
+  expect figures(tab) == "1 of 5, 20%"
+  tab.reload()
+  expect figures(tab) == "1 of 5, 20%"
+}
+
+test "two tabs share a winding, and neither can undo the other's moves" {
+  (first, second) = (open_tab("/"), open_tab("/"))
+  wind(first, eye_moves[..2])
+  wind(second, eye_moves[2..5])
+  expect figures(first) == "2 of 5, 40%" and first.is_disabled("Undo")
+}
+
+test "the game goes on when nothing can be saved" {
+  tab = open_tab("/")
+  tab.set_storage_full(true)
+  wind(tab, eye_moves[..5])
+  expect figures(tab) == "2 of 5, 40%"
+}
+
+test "saved moves are wound only as far as the rules allow" {
+  tab = open_tab("/")
+  tab.store(:local, "windings", `{"eye":[{"x":-4,"y":0},{"x":31,"y":3},{"x":0,"y":3}]}`)
+  expect cord(tab) == "M0 0L-4 0"
+  wind(tab, [(0, 3)])
+  expect figures(tab) == "1 of 5, 20%"
+}
+
+test "a link to no pattern says so, and shows the first" {
+  tab = open_tab("/?pattern=tartan")
+  expect tab.is_visible("That link doesn't lead to a pattern, so here's one from the book.")
+  expect row_heads(tab) == "9 11 15 9 13"
+}
