@@ -8,6 +8,7 @@
   --card: light-dark(#fdfaf2, #21232f);
   --walnut: #33231b;
   --ecru: #efe4cb;
+  --tray-height: 4.4rem;
   --gold: #f2c35b;
 }
 
@@ -63,6 +64,21 @@ main { display: grid; grid-template-columns: minmax(0, 1fr); gap: 1rem }
   text-align: center;
   text-wrap: balance;
 }
+
+.afterward {
+  display: flex;
+  flex-wrap: wrap;
+  align-items: center;
+  justify-content: center;
+  gap: 0.5rem;
+  min-height: var(--tray-height);
+  padding: 0.5rem;
+  background: #0004;
+}
+
+.afterward > * { padding: 0.6rem 1.1rem; background: var(--ecru); color: var(--walnut); outline-color: white }
+.afterward > :hover { filter: brightness(1.08) }
+.afterward > .onward { background: var(--gold); font-weight: 700 }
 
 @media (prefers-reduced-motion: reduce) {
   * { animation: none !important; transition: none !important }

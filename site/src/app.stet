@@ -2,6 +2,7 @@ import ./loom/loom { Loom }
 import ./panel { Panel }
 import ./play
 import ./shelf { Shelf }
+import ./woven { Woven }
 
 view Page() at "/" {
   <title>"{play.pattern.name} · Wind the Dyed Thread"</title>
@@ -18,7 +19,9 @@ view Page() at "/" {
       </p>
     }
     <main>
-      <div class="stage"><Loom/></div>
+      <div class="stage">
+        if play.cloth is some(cloth) { <Woven cloth={cloth}/> } else { <Loom/> }
+      </div>
       <Panel/>
     </main>
     <Shelf/>

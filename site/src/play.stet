@@ -3,7 +3,9 @@
 import router
 import storage
 import extra/undo
+import ./chest
 import ./rules/book
+import ./rules/cloth { Cloth }
 import ./rules/game { Game }
 import ./rules/peg { Peg }
 import ./rules/routes
@@ -18,13 +20,18 @@ pub var history = undo.History<List<Peg>>.new()
 // This is the peg that has the pointer or the focus.
 var pointed_at: Peg? = none
 pub var refusal: Refusal? = none
+var is_woven = false
+
+// This is chosen just once, so that the pattern doesn't change at the moment that it's woven.
+var default_pattern = chest.first_unwoven()
 
 live linked = router.query("pattern")
 pub live is_link_broken = @linked is some(id) and book.find(id) is none
-pub live pattern = book.find(@linked else "") else book.patterns[0]
+pub live pattern = book.find(@linked else "") else @default_pattern
 pub live puzzle = @pattern.puzzle()
 pub live frame = @puzzle.solution.frame
 pub live game = Game.replay(@puzzle, @windings.value.get(@pattern.id) else [])
+pub live cloth = if @is_woven { Cloth.weave(@game) } else { none }
 pub live reachable = @game.reachable()
 pub live aim = @reachable.first_where(peg => @pointed_at == peg)
 
@@ -43,8 +50,7 @@ task follow_pattern {
 // Drops whatever belonged to the winding that was on the frame before.
 fn forget_session() {
   @history.clear()
-  @refusal = none
-  @pointed_at = none
+  return_to_frame()
 }
 
 pub fn point_at(peg: Peg?) { @pointed_at = peg }
@@ -71,6 +77,18 @@ pub fn step_forward() {
   if @history.redo(edit wound) { show(wound) }
 }
 
+pub fn weave() {
+  chest.keep(@pattern.id, Cloth.weave(@game) else return)
+  @is_woven = true
+}
+
+// Shows the frame as it stands, with nothing left over from earlier moves.
+pub fn return_to_frame() {
+  @is_woven = false
+  @refusal = none
+  @pointed_at = none
+}
+
 // Makes a change that Undo can take back.
 fn change_to(take wound: List<Peg>) {
   if wound != @game.moves { @history.record(@game.moves) }
@@ -80,6 +98,5 @@ fn change_to(take wound: List<Peg>) {
 fn show(take wound: List<Peg>) {
   id = @pattern.id
   @windings.change(it => it[id] = copy wound)
-  @refusal = none
-  @pointed_at = none
+  return_to_frame()
 }

@@ -34,4 +34,18 @@ small { color: var(--muted-foreground) }
 
 .swatch { position: relative; aspect-ratio: 4 / 3; overflow: clip; border-radius: 6px; background: var(--ecru) }
 .swatch > :global(svg) { position: absolute; width: 100%; height: 100% }
-.unwoven { padding: 10% }
+.unwoven { padding: 12%; opacity: 0.7 }
+
+/* A woven swatch has the cloth's striped edges and the grain of its weft. */
+.woven > svg { padding-block: 7% }
+
+.woven::after {
+  --edge: #26407c 4%, #c4861a 0 5.5%, #ad3528 0 9%, #0000 0;
+  content: "";
+  position: absolute;
+  inset: 0;
+  background:
+    repeating-linear-gradient(90deg, #33231b14 0 1px, #fff8e614 0 3px),
+    linear-gradient(var(--edge)),
+    linear-gradient(to top, var(--edge));
+}

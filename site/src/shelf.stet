@@ -1,12 +1,20 @@
 // The pattern book, with a link to each pattern.
-import ./drawing/shapes { MotifPicture }
+import ./chest
+import ./drawing/fibers
+import ./drawing/shapes { MotifPicture, Strokes }
 import ./play
 import ./rules/book
+import ./rules/cloth { Cloth }
+import ./rules/motif { Motif }
 import ./rules/pattern { Pattern }
 
 pub view Shelf() {
+  live woven_count = book.patterns.count(pattern => chest.cloths.has(pattern.id))
+
   <nav class="shelf" id="book" aria-label="The pattern book">
-    <header><h2>"The pattern book"</h2></header>
+    <header>
+      <h2>"The pattern book"</h2><p>"{@woven_count} of {book.patterns.size} woven"</p>
+    </header>
     <ul>
       for pattern in book.patterns { <li><Swatch pattern={pattern}/></li> }
     </ul>
@@ -14,15 +22,30 @@ pub view Shelf() {
 }
 
 view Swatch(pattern: Pattern) {
+  live cloth = chest.cloths.get(pattern.id)
+
   <a
     href="/?pattern={pattern.id}"
     aria-current={if pattern.id == play.pattern.id { "page" }}
     on.click={Window.scroll_to("top")}
   >
-    <div class="swatch">
-      <MotifPicture class="unwoven" motif={pattern.motif} aria-hidden="true"/>
+    <div class="swatch" class.woven={@cloth is not none}>
+      if @cloth is some(cloth) {
+        <Cutting cloth={cloth} motif={pattern.motif}/>
+      } else {
+        <MotifPicture class="unwoven" motif={pattern.motif} aria-hidden="true"/>
+      }
     </div>
     <strong>{pattern.name}</strong>
-    <small>{pattern.difficulty.label}</small>
+    <small>
+      if @cloth is some(cloth) { "Woven, {cloth.percent}%" } else { {pattern.difficulty.label} }
+    </small>
   </a>
+}
+
+// One repeat of a cloth.
+view Cutting(cloth: Cloth, motif: Motif) {
+  <svg viewBox="-3 -2 {motif.width() + 6} {motif.height() + 4}" aria-hidden="true">
+    <Strokes strokes={fibers.strokes(cloth.strands, 4)}/>
+  </svg>
 }

@@ -41,3 +41,10 @@ fn ending(game: Game) -> Text {
   if score.percent(game) == 100 { return "Every band is in its place. It's ready to weave." }
   "It's wound, though some bands have drifted. Weave it as it is, or unwind and try again."
 }
+
+pub table verdict(percent: Int) -> Str {
+  100     => "A flawless cloth, just as the dyer planned it."
+  90..=99 => "A fine cloth, with a shiver that shows it was made by hand."
+  70..=89 => "A misty cloth. The motif is in there somewhere."
+  else    => "Not the cloth that the dyer planned, but it's all your own."
+}

@@ -6,45 +6,45 @@ import ../rules/thread { Dye, bands }
 
 pub data Stroke { path: Text, color: Literal, width: F64, opacity: F64 = 1.0 }
 
-const fiber_count = 10
-pub const fiber_gap = F64(row_gap) / F64(fiber_count)
-pub const fiber_width = 0.27
+// A hairline is left between one fiber and the next.
+const parting = 0.03
 
 // These say how far a band's end may stray, and how far a paler stain may spread beyond that.
 const stray = 0.4
-const bleed = 0.8
+const bleed = 1.1
 
 // Draws strands from left to right, one below another. The first has its top edge at y = 0.
-pub fn strokes(strands: [List<Dye>]) -> List<Stroke> {
+pub fn strokes(strands: [List<Dye>], fiber_count: Size) -> List<Stroke> {
+  width = F64(row_gap) / F64(fiber_count) - parting
   var rng = random.new(1)
   var layers: List<Stroke> = [
-    Stroke { path: ground(strands), color: Dye.undyed.color, width: fiber_width },
+    Stroke { path: ground(strands, fiber_count), color: Dye.undyed.color, width },
   ]
   for dye in Dye.all {
     if dye == :undyed { continue }
-    (core, stain) = dyed_paths(strands, dye, edit rng)
+    (core, stain) = dyed_paths(strands, fiber_count, dye, edit rng)
     if core.is_empty() { continue }
-    layers.push(Stroke { path: stain, color: dye.tint, width: fiber_width })
-    layers.push(Stroke { path: core, color: dye.color, width: fiber_width })
+    layers.push(Stroke { path: stain, color: dye.tint, width })
+    layers.push(Stroke { path: core, color: dye.color, width })
   }
 
   layers
 }
 
-fn ground(strands: [List<Dye>]) -> Text {
+fn ground(strands: [List<Dye>], fiber_count: Size) -> Text {
   var path = ""
   for row, strand in strands {
-    for y in fiber_heights(row) { path.add(dash(0.0, F64(strand.size), y)) }
+    for y in fiber_heights(row, fiber_count) { path.add(dash(0.0, F64(strand.size), y)) }
   }
 
   path
 }
 
-fn dyed_paths(strands: [List<Dye>], dye: Dye, edit rng: Rng) -> (Text, Text) {
+fn dyed_paths(strands: [List<Dye>], fiber_count: Size, dye: Dye, edit rng: Rng) -> (Text, Text) {
   var core = "", stain = ""
   for row, strand in strands {
     for band in bands(strand).filter(it => it.dye == dye) {
-      for y in fiber_heights(row) {
+      for y in fiber_heights(row, fiber_count) {
         from = F64(band.start) + stray * (2.0 * rng.float() - 1.0)
         to = F64(band.end()) + stray * (2.0 * rng.float() - 1.0)
         core.add(dash(from, to, y))
@@ -56,7 +56,8 @@ fn dyed_paths(strands: [List<Dye>], dye: Dye, edit rng: Rng) -> (Text, Text) {
   (core, stain)
 }
 
-pub fn fiber_heights(row: Int) -> List<F64> {
+fn fiber_heights(row: Int, fiber_count: Size) -> List<F64> {
+  fiber_gap = F64(row_gap) / F64(fiber_count)
   List.filled_by(fiber_count, fiber => F64(row * row_gap) + (F64(fiber) + 0.5) * fiber_gap)
 }
 

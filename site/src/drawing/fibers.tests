@@ -6,7 +6,7 @@ fn dashes(path: Str) -> List<List<F64>> {
 }
 
 test "every fiber of a band ends within half a unit of the band's true ends" {
-  layers = strokes([List.filled(5, Dye.undyed), [:undyed, :madder, :madder, :madder, :undyed]])
+  layers = strokes([List.filled(5, Dye.undyed), [:undyed, :madder, :madder, :madder, :undyed]], 10)
   expect layers.map(it => it.color) == [Dye.undyed.color, Dye.madder.tint, Dye.madder.color]
   expect dashes(layers[0].path).size == 20 and dashes(layers[2].path).size == 10
   for it in dashes(layers[2].path) {

@@ -17,7 +17,7 @@ pub view Strokes(strokes: [Stroke]) {
 }
 
 pub view MotifPicture(motif: Motif, ...svg) {
-  <svg viewBox="0 0 {motif.width()} {motif.rows.size * row_gap}" ...>
+  <svg viewBox="0 0 {motif.width()} {motif.height()}" ...>
     <MotifCells motif={motif}/>
   </svg>
 }

@@ -14,7 +14,13 @@ pub view Loom() {
     if play.refusal is some(reason) { {words.refusal(reason)} } else { {@progress} }
   </p>
   <PegFrame/>
-  <Skein/>
+  if play.game.winding.is_finished() {
+    <div class="afterward">
+      <button class="onward" autofocus on.click={play.weave()}>"Weave the cloth"</button>
+    </div>
+  } else {
+    <Skein/>
+  }
 }
 
 view PegFrame() {

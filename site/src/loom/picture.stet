@@ -5,12 +5,13 @@ import ../rules/frame { row_y, starting_side }
 import ../rules/peg { row_gap }
 import ../rules/puzzle { Puzzle }
 
+const fiber_count = 10
 const half_row = F64(row_gap) / 2.0
 
 // `starts` has the rows that are wound, and `outlook` has where every row is now set to start.
 pub view Picture(puzzle: Puzzle, starts: [Int], outlook: [Int]) {
   live width = puzzle.motif.width()
-  live thread = fibers.strokes([puzzle.thread.units])
+  live thread = fibers.strokes([puzzle.thread.units], fiber_count)
 
   <defs><g id="thread"><Strokes strokes={@thread}/></g></defs>
   <g class="sketch" transform="translate(0 {half_row})">

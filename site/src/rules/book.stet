@@ -26,6 +26,10 @@ pub const patterns: List<Pattern> = [
 
 pub fn find(id: Str) -> Pattern? { patterns.first_where(pattern => pattern.id == id) }
 
+pub fn after(id: Str) -> Pattern? {
+  patterns.get(1 + try patterns.find_where(pattern => pattern.id == id))
+}
+
 const eye = """
   ...iii...
   .ii...ii.

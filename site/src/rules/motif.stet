@@ -33,4 +33,6 @@ pub fn Motif.parse(text: Str) -> Motif? {
 // The width in units of thread.
 pub fn Motif.width(self) -> Int { Int(@column_count) * cell_width }
 
+pub fn Motif.height(self) -> Int { @rows.size * row_gap }
+
 pub fn Motif.dye_at(self, row: Int, x: Int) -> Dye { @rows[row][x / cell_width] }

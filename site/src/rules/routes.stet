@@ -4,13 +4,13 @@ import ./peg { Peg, span }
 import ./winding { Winding }
 
 // The winding after one more move, which has to be a legal one.
-pub fn led_to(winding: Winding, peg: Peg) -> Winding {
+pub fn led_to(take winding: Winding, peg: Peg) -> Winding {
   var next = winding
   next.lead(peg) catch reason { panic("a move that was offered was refused: {reason.name}") }
   next
 }
 
-pub fn led_along(winding: Winding, route: [Peg]) -> Winding {
+pub fn led_along(take winding: Winding, route: [Peg]) -> Winding {
   var next = winding
   for peg in route { next = led_to(next, peg) }
   next

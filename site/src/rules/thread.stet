@@ -1,4 +1,5 @@
 // A dyed thread. Once it's made, nothing can change it.
+import json { Json }
 
 // The tint is the paler color in which a motif is sketched.
 pub table Dye | letter: Str | label: Str   | color: Literal | tint: Literal {
@@ -8,6 +9,8 @@ pub table Dye | letter: Str | label: Str   | color: Literal | tint: Literal {
   ochre       | "o"         | "Ochre"      | "#c4861a"      | "#e0b865"
   green       | "g"         | "Leaf green" | "#2f6f55"      | "#8fb097"
 }
+
+Dye is Json
 
 pub data Band { dye: Dye, start: Int, length: Int }
 

@@ -1,0 +1,59 @@
+import test_tabs { css, open_tab }
+import ./steps { caption, eye_moves, figures, wind }
+
+with test_tabs
+
+const weave = "Weave the cloth"
+
+test "a finished winding is woven, kept in the book, and followed by the next pattern" {
+  set_time_limit(120s)
+  tab = open_tab("/")
+  wind(tab, eye_moves[..12])
+  expect not tab.is_visible(weave) and tab.is_visible("0 of 12 woven")
+  wind(tab, eye_moves[12..])
+  tab.click(weave)
+  expect caption(tab).starts_with("A flawless cloth") and tab.is_visible("1 of 12 woven")
+  expect tab.texts(css(".shelf small"))[..2] == ["Woven, 100%", "Gentle"]
+  tab.click("Next: Lozenge")
+  expect figures(tab) == "0 of 7, 0%" and tab.count(css(".cloth")) == 0
+  expect open_tab("/").texts(css(".summary h2")) == ["Lozenge"]
+}
+
+test "the book keeps the better of two cloths" {
+  set_time_limit(120s)
+  tab = open_tab("/")
+  wind(tab, eye_moves[..11])
+  short: List<(Int, Int)> = [(0, 15)]
+  right: List<(Int, Int)> = [(-4, 18), (0, 15)]
+  for (ending, best) in [(short, 94), (right, 100), (short, 100)] {
+    wind(tab, ending)
+    tab.click(weave)
+    expect tab.is_visible("Woven, {best}%")
+    tab.click("Back to the frame")
+    wind(tab, [(-4, 15)])
+  }
+}
+
+test "Undo brings the frame back, and Redo doesn't weave by itself" {
+  set_time_limit(120s)
+  tab = open_tab("/")
+  wind(tab, eye_moves)
+  tab.click(weave)
+  tab.click("Undo")
+  expect figures(tab) == "4 of 5, 80%" and tab.count(css(".cloth")) == 0
+  tab.click("Redo")
+  expect tab.is_visible(weave)
+}
+
+test "the saved picture has the strokes that the page shows" {
+  set_time_limit(120s)
+  tab = open_tab("/")
+  wind(tab, eye_moves)
+  tab.click(weave)
+  tab.click("Save picture")
+  [file] = tab.downloads() else panic("there should be one file")
+  expect file.name == "Eye ikat.svg" and tab.count(css(".cloth path")) == 16
+  for n in 1..=16 {
+    expect file.body.contains(tab.attribute(css(".cloth path:nth-child({n})"), "d") else "missing")
+  }
+}
