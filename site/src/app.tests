@@ -115,3 +115,17 @@ test "winding uses up the thread, and never changes its bands" {
   expect tab.texts(css(".skein text")).join(" ") == lengths and tab.is_visible("179 of 219 left")
   expect tab.attribute(css(".skein g"), "style") == "translate: -40px;"
 }
+
+test "a hint marks a peg, and goes once the thread has moved" {
+  tab = open_tab("/")
+  marked = css(".peg:has(.beacon)")
+  wind(tab, eye_moves[..3] + [(31, 0)])
+  tab.click("Hint")
+  expect caption(tab).ends_with("Choose the flashing peg to unwind to it.")
+  expect tab.attribute(marked, "transform") == "translate(31 3)"
+  tab.click(marked)
+  expect tab.count(marked) == 0
+  tab.click("Hint")
+  expect caption(tab) == "Try the flashing peg: down 3."
+  expect tab.attribute(marked, "transform") == "translate(31 6)"
+}

@@ -7,6 +7,7 @@ import ./chest
 import ./rules/book
 import ./rules/cloth { Cloth }
 import ./rules/game { Game }
+import ./rules/hint { Hint }
 import ./rules/peg { Peg }
 import ./rules/routes
 import ./rules/winding { Refusal }
@@ -20,6 +21,7 @@ pub var history = undo.History<List<Peg>>.new()
 // This is the peg that has the pointer or the focus.
 var pointed_at: Peg? = none
 pub var refusal: Refusal? = none
+pub var advice: Hint? = none
 var is_woven = false
 
 // This is chosen just once, so that the pattern doesn't change at the moment that it's woven.
@@ -77,6 +79,11 @@ pub fn step_forward() {
   if @history.redo(edit wound) { show(wound) }
 }
 
+pub fn ask_for_hint() {
+  return_to_frame()
+  @advice = Hint.find(@game)
+}
+
 pub fn weave() {
   chest.keep(@pattern.id, Cloth.weave(@game) else return)
   @is_woven = true
@@ -85,6 +92,7 @@ pub fn weave() {
 // Shows the frame as it stands, with nothing left over from earlier moves.
 pub fn return_to_frame() {
   @is_woven = false
+  @advice = none
   @refusal = none
   @pointed_at = none
 }

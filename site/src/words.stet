@@ -1,5 +1,8 @@
 // What the page says about a game.
+import ./rules/direction { Direction }
 import ./rules/game { Game }
+import ./rules/hint { Hint }
+import ./rules/peg { Peg, span }
 import ./rules/routes
 import ./rules/score
 import ./rules/winding { Refusal }
@@ -13,6 +16,23 @@ pub table refusal(reason: Refusal) -> Str {
   :taken         => "That peg already holds the thread."
   :blocked       => "Another peg is in the way."
   :out_of_thread => "There isn't enough thread left for that."
+}
+
+// Names the move to a peg that the thread can reach.
+pub fn move(game: Game, peg: Peg) -> Text {
+  winding = game.winding
+  direction = Direction.between(winding.tip(), peg) else return ""
+  length = span(winding.tip(), peg) else return ""
+  crossing = if peg == winding.goal() { ", and across row {winding.next_row() + 1}" } else { "" }
+  "{direction.label} {length}{crossing}"
+}
+
+pub fn advice(game: Game, given: Hint) -> Text {
+  match given {
+    :lead_to(peg) => "Try the flashing peg: {move(game, peg).lower_ascii()}."
+    :unwind_to(_) =>
+      "Some row will miss its place this way. Choose the flashing peg to unwind to it."
+  }
 }
 
 pub fn progress(game: Game) -> Text {

@@ -11,7 +11,13 @@ pub view Loom() {
   live progress = words.progress(play.game)
 
   <p class="caption" role="status">
-    if play.refusal is some(reason) { {words.refusal(reason)} } else { {@progress} }
+    if play.refusal is some(reason) {
+      {words.refusal(reason)}
+    } else if play.advice is some(hint) {
+      {words.advice(play.game, hint)}
+    } else {
+      {@progress}
+    }
   </p>
   <PegFrame/>
   if play.game.winding.is_finished() {

@@ -17,3 +17,7 @@
 .row-head.lined_up circle { fill: #3d7a58; stroke: var(--ecru) }
 .row-head.adrift circle { fill: #a8402f; stroke: var(--ecru) }
 .row-head.lined_up, .row-head.adrift { scale: 0.75 }
+
+.beacon { fill: #7fe0ff55; stroke: #7fe0ff; stroke-width: 0.25; pointer-events: none; animation: flash 0.6s infinite alternate }
+
+@keyframes flash { to { scale: 1.3; opacity: 0.35 } }

@@ -1,9 +1,9 @@
 // Every peg is a button. The one that starts a row also shows how much thread its turn should use.
 import ../play
-import ../rules/direction { Direction }
 import ../rules/frame { knot }
 import ../rules/peg { Peg, span }
 import ../rules/score
+import ../words
 
 pub view Pegs() {
   <defs>
@@ -32,7 +32,7 @@ view PegButton(peg: Peg, row: Int? = none) {
     tabindex={if @is_reachable { 0 } else { -1 }}
     aria-label={
       if @is_reachable {
-        move_label(peg)
+        words.move(play.game, peg)
       } else if @is_held {
         "Unwind to here"
       } else {
@@ -49,6 +49,7 @@ view PegButton(peg: Peg, row: Int? = none) {
   >
     <rect class="target" x="-2" y="-1.5" width="4" height="3"/>
     <circle class="halo" r={if row is none { 1.1 } else { 1.5 }}/>
+    if play.advice?.peg() == peg { <circle class="beacon" r="1.7"/> }
     if row is some(number) {
       <RowHead row={number}/>
     } else {
@@ -56,14 +57,6 @@ view PegButton(peg: Peg, row: Int? = none) {
       <circle class="head" r="0.75" fill="url(#wood)"/>
     }
   </g>
-}
-
-fn move_label(peg: Peg) -> Text {
-  winding = play.game.winding
-  direction = Direction.between(winding.tip(), peg) else return ""
-  length = span(winding.tip(), peg) else return ""
-  crossing = if peg == winding.goal() { ", and across row {winding.next_row() + 1}" } else { "" }
-  "{direction.label} {length}{crossing}"
 }
 
 type RowState = later | next | lined_up | adrift
