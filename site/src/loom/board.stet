@@ -1,6 +1,6 @@
 // The board is the part of the plane that the loom's drawing shows.
 import ../rules/frame { Frame, row_y }
-import ../rules/peg { column_gap }
+import ../rules/peg { Peg, column_gap }
 
 const margin = 3
 
@@ -14,4 +14,18 @@ pub fn Board.around(frame: Frame) -> Board {
     width: frame.width + 2 * (reach + margin),
     height: row_y(frame.row_count) + 2 * margin,
   }
+}
+
+pub data Point { x: F64, y: F64 }
+
+// Where a pointer is, given an event from the element that the board fills.
+pub fn Board.locate(self, event: PointerEvent) -> Point {
+  scale = F64(@width) / event.width
+  Point { x: F64(@left) + event.x * scale, y: F64(@top) + event.y * scale }
+}
+
+pub fn Point.distance(self, other: Point) -> F64 { (@x - other.x).hypot(@y - other.y) }
+
+pub fn Point.is_near(self, peg: Peg, radius: F64) -> Bool {
+  @distance(Point { x: F64(peg.x), y: F64(peg.y) }) < radius
 }

@@ -3,6 +3,7 @@ import ../drawing/shapes { Strokes }
 import ../drawing/turns
 import ../play
 import ../rules/peg { Peg, span }
+import ./hand
 
 pub view Cords() {
   live winding = play.game.winding
@@ -16,6 +17,9 @@ pub view Cords() {
   }
   if play.outlook is some(outlook) {
     <path class="outlook" d={turns.outline(outlook, @winding.used())}/>
+  }
+  if hand.position is some(end) and not @winding.is_finished() {
+    <path class="in-hand" d="M{@winding.tip().x} {@winding.tip().y}L{end.x} {end.y}"/>
   }
   <path class="shadow" d={turns.outline(@winding, 0)}/>
   <Strokes strokes={turns.cord(@winding, play.puzzle.thread)}/>

@@ -6,6 +6,7 @@
 
 #frame {
   width: 100%;
+  touch-action: none;
   user-select: none;
   text-rendering: geometricPrecision;
 }

@@ -3,6 +3,7 @@ import ../play
 import ../words
 import ./board { Board }
 import ./cords { Cords }
+import ./hand
 import ./pegs { Pegs }
 import ./picture { Picture }
 import ./skein { Skein }
@@ -32,6 +33,13 @@ pub view Loom() {
 view PegFrame() {
   live board = Board.around(play.frame)
 
+  // A drag mustn't carry over from one frame to the next.
+  task let_go {
+    restart on play.pattern.id
+
+    hand.cancel()
+  }
+
   <div class="loom">
     <svg
       id="frame"
@@ -39,6 +47,9 @@ view PegFrame() {
       style.--aspect={F64(@board.width) / F64(@board.height)}
       role="group"
       aria-label="The frame"
+      on.pointermove={hand.move(@board.locate(event), event)}
+      on.pointerup={hand.release(event)}
+      on.pointercancel={hand.cancel()}
     >
       <Picture
         puzzle={play.puzzle}

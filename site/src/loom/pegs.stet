@@ -4,6 +4,7 @@ import ../rules/frame { knot }
 import ../rules/peg { Peg, span }
 import ../rules/score
 import ../words
+import ./hand
 
 pub view Pegs() {
   <defs>
@@ -18,6 +19,7 @@ pub view Pegs() {
   for row in 0..play.frame.row_count { <PegButton peg={play.frame.entry(row)} row={row}/> }
 }
 
+// The empty move handler makes a pressed peg follow the pointer, even outside the frame.
 view PegButton(peg: Peg, row: Int? = none) {
   live is_reachable = play.reachable.has(peg)
   live is_held = play.game.winding.holds(peg)
@@ -39,7 +41,9 @@ view PegButton(peg: Peg, row: Int? = none) {
         "Out of reach"
       }
     }
-    on.click={play.choose(peg)}
+    on.pointerdown={hand.press(peg, event)}
+    on.pointermove={}
+    on.click={hand.click(peg, event)}
     on.keydown.enter={play.choose(peg)}
     on.keydown.space.prevent={play.choose(peg)}
     on.pointerenter={play.point_at(peg)}

@@ -1,0 +1,37 @@
+import test_tabs { css, open_blank_tab, open_tab }
+import ../steps { cord, row_heads, wind }
+
+with test_tabs
+
+test "a dragged thread catches on pegs, comes off when it's pulled back, and stays when let go" {
+  set_time_limit(120s)
+  (tab, board) = (open_tab("/"), css("#frame"))
+  tab.point_at(board, 0.0, 0.0)
+  tab.pointer_down()
+  for (x, y) in [(-4.0, 0.0), (0.0, 3.0), (31.0, 3.0), (31.0, 0.0)] { tab.point_at(board, x, y) }
+  expect row_heads(tab) == "✓ 4 15 9 13"
+  tab.point_at(board, 31.0, 3.0)
+  tab.point_at(board, 32.5, 6.0)
+  expect row_heads(tab) == "✓ 7 15 9 13" and tab.count(css(".in-hand")) == 1
+  tab.pointer_up()
+  tab.point_at(board, 27.0, 6.0)
+  expect row_heads(tab) == "✓ 4 15 9 13" and tab.count(css(".in-hand")) == 0
+  wind(tab, [(27, 6)])
+  expect row_heads(tab) == "✓ ✓ 15 9 13"
+}
+
+test "a finger drags the thread, and a second one on the picture doesn't disturb it" {
+  set_time_limit(120s)
+  (tab, board) = (open_blank_tab(), css("#frame"))
+  tab.add_touch_screen()
+  tab.visit("/")
+  tab.finger_down(board, 0.0, 0.0)
+  tab.finger_move(board, -4.0, 0.0)
+  tab.finger_down(board, 8.0, 3.0, finger: 2)
+  tab.finger_move(board, 0.0, 3.0, finger: 2)
+  tab.finger_up(finger: 2)
+  expect cord(tab) == "M0 0L-4 0"
+  tab.finger_move(board, 0.0, 3.0)
+  tab.finger_up()
+  expect row_heads(tab) == "✓ 11 15 9 13"
+}
