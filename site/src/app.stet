@@ -1,3 +1,6 @@
+import icons { Icon }
+import ./help { Help }
+import ./keys
 import ./loom/loom { Loom }
 import ./panel { Panel }
 import ./play
@@ -6,13 +9,8 @@ import ./woven { Woven }
 
 view Page() at "/" {
   <title>"{play.pattern.name} · Wind the Dyed Thread"</title>
-  <div class="page" id="top">
-    <header class="masthead">
-      <hgroup>
-        <h1>"Wind the Dyed Thread"</h1>
-        <p>"The picture is already in the thread. Wind it so that the bands line up."</p>
-      </hgroup>
-    </header>
+  <div class="page" id="top" on.keydown={keys.press(event)}>
+    <Masthead/>
     if play.is_link_broken {
       <p class="alert warning">
         "That link doesn't lead to a pattern, so here's one from the book."
@@ -26,4 +24,24 @@ view Page() at "/" {
     </main>
     <Shelf/>
   </div>
+}
+
+view Masthead() {
+  var shows_help = false
+
+  <header class="masthead">
+    <hgroup>
+      <h1>"Wind the Dyed Thread"</h1>
+      <p>"The picture is already in the thread. Wind it so that the bands line up."</p>
+    </hgroup>
+    <div class="row">
+      <button class="ghost" on.click={@shows_help = true}>
+        <Icon name={icons.circle_question_mark}/>"How to play"
+      </button>
+      <button class="ghost" on.click={Window.scroll_to("book")}>
+        <Icon name={icons.book_open}/>"Patterns"
+      </button>
+    </div>
+  </header>
+  if @shows_help { <Help on.close={@shows_help = false}/> }
 }

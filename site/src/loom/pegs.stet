@@ -44,7 +44,7 @@ view PegButton(peg: Peg, row: Int? = none) {
     on.pointerdown={hand.press(peg, event)}
     on.pointermove={}
     on.click={hand.click(peg, event)}
-    on.keydown.enter={play.choose(peg)}
+    on.keydown.enter.prevent={play.choose(peg)}
     on.keydown.space.prevent={play.choose(peg)}
     on.pointerenter={play.point_at(peg)}
     on.pointerleave={play.point_at(none)}

@@ -1,0 +1,34 @@
+import test_tabs { open_tab }
+import ./steps { caption, figures, row_heads }
+
+with test_tabs
+
+test "the first pattern can be wound and woven with the keys alone" {
+  set_time_limit(120s)
+  tab = open_tab("/")
+  for key in "a c d x a a x e d z z x e enter".words() { tab.press(key) }
+  expect caption(tab).starts_with("A flawless cloth")
+}
+
+test "a direction with no peg does nothing, and keys undo, redo and ask for a hint" {
+  tab = open_tab("/")
+  for key in ["w", "a", "c", "control+z"] { tab.press(key) }
+  expect row_heads(tab) == "5 11 15 9 13"
+  tab.press("control+shift+z")
+  tab.press("h")
+  expect figures(tab) == "1 of 5, 20%" and caption(tab) == "Try the flashing peg: right 4."
+}
+
+test "Enter leads the thread to the peg that has the focus" {
+  tab = open_tab("/")
+  tab.press_in("Left 4", "enter")
+  expect row_heads(tab) == "5 11 15 9 13"
+}
+
+test "keys don't move the thread while the help is open" {
+  tab = open_tab("/")
+  tab.click("How to play")
+  tab.press("a")
+  tab.click("Got it")
+  expect row_heads(tab) == "9 11 15 9 13"
+}
