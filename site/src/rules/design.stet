@@ -1,0 +1,63 @@
+// People can design patterns of their own. Such a pattern's id holds all of it, as in
+// "gentle_.i.-imi-.i._Spark", so a link is enough to give a friend the same puzzle.
+import ./dyer { Difficulty }
+import ./motif { Motif }
+import ./pattern { Pattern }
+import ./thread { Dye }
+
+pub const grid_size = 13
+pub const fewest_rows = 3
+pub const longest_name = 24
+
+pub type Position = Int where 0 <= it < grid_size
+pub data Cell { row: Position, column: Position }
+
+pub type Design { rows: List<List<Dye>> }
+
+pub fn Design.new() -> Design {
+  Design { rows: List.filled(grid_size, List.filled(grid_size, Dye.undyed)) }
+}
+
+pub fn Design.paint(edit self, cell: Cell, dye: Dye, is_mirrored: Bool) {
+  @rows[cell.row][cell.column] = dye
+  if is_mirrored { @rows[cell.row][grid_size - 1 - cell.column] = dye }
+}
+
+pub fn Design.whole_grid(self) -> Motif {
+  Motif.from_rows(@rows) else panic("the grid isn't a rectangle")
+}
+
+// Crops the grid to what's painted. It's none if that has too few rows, or the name is too long.
+pub fn Design.to_pattern(self, name: Str, difficulty: Difficulty) -> Pattern? {
+  positions = List.filled_by(grid_size, i => i)
+  rows = positions.filter(row => @rows[row].any(dye => dye != :undyed))
+  columns = positions.filter(column => @rows.any(row => row[column] != :undyed))
+  (top, bottom) = (try rows.first(), try rows.last())
+  (left, right) = (try columns.first(), try columns.last())
+  letters = @rows[top..bottom + 1].map(row => row[left..right + 1].map(dye => dye.letter).join(""))
+  title = if name.is_blank() { "My motif" } else { name.trim() }
+  from_id("{difficulty.name}_{letters.join("-")}_{title}")
+}
+
+// An id may come from anyone's link, so it's held to what the grid could have made.
+pub fn from_id(id: Str) -> Pattern? {
+  claim if result is some(pattern) {
+    pattern.motif.rows.size <= grid_size and pattern.motif.column_count <= grid_size
+  }
+
+  (level, some(rest)) = id.cut('_') else return none
+  (letters, some(name)) = rest.cut('_') else return none
+  motif = try Motif.parse(letters.replace("-", " "))
+  if not (fewest_rows <= motif.rows.size <= grid_size) or motif.column_count > grid_size {
+    return none
+  }
+
+  if name.is_blank() or name.char_count() > longest_name { return none }
+  Pattern { id, name, motif, difficulty: try Difficulty.from_name(level), seed: seed_of(letters) }
+}
+
+fn seed_of(letters: Str) -> Int {
+  var hash: u32 = 0
+  for letter in letters.bytes { hash = (hash *% 31) +% u32(letter) }
+  hash
+}
