@@ -1,10 +1,12 @@
 import icons { Icon }
+import widgets/toasts
 import ./help { Help }
 import ./keys
 import ./loom/loom { Loom }
 import ./panel { Panel }
 import ./play
 import ./shelf { Shelf }
+import ./studio/studio { Studio }
 import ./woven { Woven }
 
 view Page() at "/" {
@@ -23,11 +25,13 @@ view Page() at "/" {
       <Panel/>
     </main>
     <Shelf/>
+    <toasts.ToastList/>
   </div>
 }
 
 view Masthead() {
   var shows_help = false
+  var shows_studio = false
 
   <header class="masthead">
     <hgroup>
@@ -41,7 +45,11 @@ view Masthead() {
       <button class="ghost" on.click={Window.scroll_to("book")}>
         <Icon name={icons.book_open}/>"Patterns"
       </button>
+      <button class="ghost" on.click={@shows_studio = true}>
+        <Icon name={icons.paintbrush}/>"Dye your own"
+      </button>
     </div>
   </header>
+  <Studio is_open={edit @shows_studio}/>
   if @shows_help { <Help on.close={@shows_help = false}/> }
 }

@@ -22,6 +22,8 @@ dd { margin: 0; font: 700 1.6rem/1.2 var(--font-heading) }
 .tools { display: grid; grid-template-columns: 1fr 1fr; gap: 0.5rem }
 .tools button { padding-inline: 0.4rem }
 
+.extras { display: grid; gap: 0.6rem; margin-top: auto }
+
 /* The buttons come first when the card is under the frame, so that they stay close to it. */
 @media (width >= 56rem) {
   .summary { order: -1 }

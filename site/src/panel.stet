@@ -1,5 +1,7 @@
 // The card beside the frame, with the motif, the score and the buttons.
+import browser
 import icons { Icon }
+import widgets/toasts
 import ./drawing/shapes { MotifPicture }
 import ./play
 import ./rules/score
@@ -23,7 +25,21 @@ pub view Panel() {
         <div><dt>"Match"</dt><dd>"{score.percent(play.game)}%"</dd></div>
       </dl>
     </div>
+    <div class="extras">
+      <button on.click={copy_link()}><Icon name={icons.link}/>"Copy link"</button>
+    </div>
   </aside>
+}
+
+action copy_link() {
+  skip if running
+
+  path: Href = "/?pattern={play.pattern.id}"
+  if await Clipboard.write("{window.location.origin}{path}") {
+    toasts.show("Copied. Whoever opens it gets this thread and these pegs.", kind: :success)
+  } else {
+    toasts.show("This browser wouldn't copy the link.", kind: :error)
+  }
 }
 
 view Tools() {

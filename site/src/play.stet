@@ -6,8 +6,10 @@ import extra/undo
 import ./chest
 import ./rules/book
 import ./rules/cloth { Cloth }
+import ./rules/design
 import ./rules/game { Game }
 import ./rules/hint { Hint }
+import ./rules/pattern { Pattern }
 import ./rules/peg { Peg }
 import ./rules/routes
 import ./rules/winding { Refusal }
@@ -27,9 +29,12 @@ var is_woven = false
 // This is chosen just once, so that the pattern doesn't change at the moment that it's woven.
 var default_pattern = chest.first_unwoven()
 
-live linked = router.query("pattern")
-pub live is_link_broken = @linked is some(id) and book.find(id) is none
-pub live pattern = book.find(@linked else "") else @default_pattern
+live linked_id = router.query("pattern") else @default_pattern.id
+live linked = book.find(@linked_id) else design.from_id(@linked_id)
+pub live is_link_broken = @linked is none
+pub live own_patterns = @windings.value.keys().filter_map(id => design.from_id(id))
+
+pub live pattern = @linked else @default_pattern
 pub live puzzle = @pattern.puzzle()
 pub live frame = @puzzle.solution.frame
 pub live game = Game.replay(@puzzle, @windings.value.get(@pattern.id) else [])
@@ -53,6 +58,12 @@ task follow_pattern {
 fn forget_session() {
   @history.clear()
   return_to_frame()
+}
+
+// Adds a pattern to the person's own, and puts it on the frame.
+pub fn open(own: Pattern) {
+  @windings.change(it => if not it.has(own.id) { it[own.id] = [] })
+  router.push("/?pattern={own.id}")
 }
 
 pub fn point_at(peg: Peg?) { @pointed_at = peg }

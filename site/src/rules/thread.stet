@@ -2,12 +2,12 @@
 import json { Json }
 
 // The tint is the paler color in which a motif is sketched.
-pub table Dye | letter: Str | label: Str   | color: Literal | tint: Literal {
-  undyed      | "."         | "Undyed"     | "#efe4cb"      | "#cfc1a3"
-  indigo      | "i"         | "Indigo"     | "#26407c"      | "#94a3c0"
-  madder      | "m"         | "Madder"     | "#ad3528"      | "#d2917f"
-  ochre       | "o"         | "Ochre"      | "#c4861a"      | "#e0b865"
-  green       | "g"         | "Leaf green" | "#2f6f55"      | "#8fb097"
+pub table Dye | letter: Str | label: Str | color: Literal | tint: Literal {
+  undyed      | "."         | "Undyed"   | "#efe4cb"      | "#cfc1a3"
+  indigo      | "i"         | "Indigo"   | "#26407c"      | "#94a3c0"
+  madder      | "m"         | "Madder"   | "#ad3528"      | "#d2917f"
+  ochre       | "o"         | "Ochre"    | "#c4861a"      | "#e0b865"
+  green       | "g"         | "Green"    | "#2f6f55"      | "#8fb097"
 }
 
 Dye is Json

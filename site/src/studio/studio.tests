@@ -1,0 +1,47 @@
+import test_tabs { BrowserTab, css, open_tab }
+import ../steps { row_heads }
+
+with test_tabs
+
+fn painted(tab: BrowserTab, dye: Str) -> Text? { tab.attribute(css("#grid .cells-{dye}"), "d") }
+
+test "a painted motif becomes a puzzle, which its link gives to a friend" {
+  set_time_limit(120s)
+  tab = open_tab("/")
+  tab.click("Dye your own")
+  expect tab.is_disabled("Dye the thread")
+  for key in "space down left space down right space".words() { tab.press_in(css("#grid"), key) }
+  tab.type("Name", "Salt & pepper?")
+  tab.click("Close")
+  tab.click("Dye your own")
+  tab.click("Dye the thread")
+  expect tab.attribute(css(".sketch .cells-indigo"), "d")
+    == "M3 0h3v3h-3zM0 3h3v3h-3zM6 3h3v3h-3zM3 6h3v3h-3z"
+  tab.click("Copy link")
+
+  link = tab.copied() else ""
+  friend = open_tab("/?{link.cut('?').1 else ""}", browser: "phone")
+  expect friend.texts(css(".summary h2")) == ["Salt & pepper?"]
+  expect row_heads(friend) == row_heads(tab)
+
+  tab.visit("/?pattern=eye")
+  expect tab.texts(css(".shelf strong"))[12..] == ["Salt & pepper?"]
+}
+
+test "a stroke paints until it's let go, even outside the grid, and is undone as one" {
+  set_time_limit(120s)
+  (tab, grid) = (open_tab("/"), css("#grid"))
+  for control in ["Dye your own", "Madder", "Mirror"] { tab.click(control) }
+  tab.point_at(grid, 4.0, 1.0)
+  tab.pointer_down()
+  tab.point_at(grid, 1.0, 1.0)
+  tab.point_at(grid, -1.0, 7.0)
+  tab.pointer_up()
+  tab.point_at(grid, 20.0, 20.0)
+  expect painted(tab, "madder") == "M0 0h6v3h-6z"
+  tab.click("Clear")
+  tab.click("Undo stroke")
+  expect painted(tab, "madder") == "M0 0h6v3h-6z"
+  tab.click("Undo stroke")
+  expect painted(tab, "madder") == "" and tab.is_disabled("Undo stroke")
+}
