@@ -4,6 +4,7 @@ import icons { Icon }
 import widgets/toasts
 import ./drawing/shapes { MotifPicture }
 import ./play
+import ./preferences { Switches }
 import ./rules/score
 
 pub view Panel() {
@@ -26,6 +27,7 @@ pub view Panel() {
       </dl>
     </div>
     <div class="extras">
+      <div class="row"><Switches/></div>
       <button on.click={copy_link()}><Icon name={icons.link}/>"Copy link"</button>
     </div>
   </aside>

@@ -4,15 +4,17 @@ import router
 import storage
 import extra/undo
 import ./chest
+import ./preferences
 import ./rules/book
 import ./rules/cloth { Cloth }
 import ./rules/design
 import ./rules/game { Game }
 import ./rules/hint { Hint }
 import ./rules/pattern { Pattern }
-import ./rules/peg { Peg }
+import ./rules/peg { Peg, span }
 import ./rules/routes
 import ./rules/winding { Refusal }
+import ./sound
 
 // The moves are saved under each pattern's id.
 live windings =
@@ -75,7 +77,12 @@ pub fn choose(peg: Peg) {
 
 pub fn lead(peg: Peg) {
   @refusal = @game.refusal(peg)
-  if @refusal is none { change_to(@game.moves + [peg]) }
+  if @refusal is not none { return }
+  if preferences.has_sound and span(@game.winding.tip(), peg) is some(length) {
+    sound.pluck(length)
+  }
+
+  change_to(@game.moves + [peg])
 }
 
 pub fn start_over() { change_to([]) }

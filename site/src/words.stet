@@ -35,7 +35,7 @@ pub fn advice(game: Game, given: Hint) -> Text {
   }
 }
 
-pub fn progress(game: Game) -> Text {
+pub fn progress(game: Game, is_by_eye: Bool = false) -> Text {
   if game.winding.is_finished() { return ending(game) }
   row = game.winding.next_row()
   route = routes.shortest(game.winding)
@@ -46,7 +46,9 @@ pub fn progress(game: Game) -> Text {
   }
 
   drift = direct.drift(row)
-  if drift > 0 {
+  if is_by_eye {
+    "Take detours until row {row + 1} lies true on the sketch, then go to the gold peg."
+  } else if drift > 0 {
     "Even the shortest way into row {row + 1} is now {drift} too long. Unwind, or let it blur."
   } else if drift == 0 and route.size == 1 {
     "Just right. Lead the thread to the gold peg, and across row {row + 1}."

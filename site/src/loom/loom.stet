@@ -1,5 +1,6 @@
 // The frame, with its pegs and its thread.
 import ../play
+import ../preferences
 import ../words
 import ./board { Board }
 import ./cords { Cords }
@@ -9,7 +10,7 @@ import ./picture { Picture }
 import ./skein { Skein }
 
 pub view Loom() {
-  live progress = words.progress(play.game)
+  live progress = words.progress(play.game, is_by_eye: preferences.is_by_eye)
 
   <p class="caption" role="status">
     if play.refusal is some(reason) {

@@ -1,5 +1,6 @@
 // Every peg is a button. The one that starts a row also shows how much thread its turn should use.
 import ../play
+import ../preferences
 import ../rules/frame { knot }
 import ../rules/peg { Peg, span }
 import ../rules/score
@@ -72,6 +73,7 @@ view RowHead(row: Int) {
     <circle r="1.2"/>
     <text>
       match @state {
+        :later | :next if preferences.is_by_eye => "?"
         :later => "{play.puzzle.turn_length(row)}"
         :next => "{play.game.slack()}"
         :lined_up => "✓"
