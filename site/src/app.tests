@@ -1,4 +1,4 @@
-import test_tabs { css, open_tab }
+import test_tabs { css, open_tab, wait }
 import ./steps { caption, cord, eye_moves, figures, peg, row_heads, wind }
 
 with test_tabs
@@ -128,4 +128,15 @@ test "a hint marks a peg, and goes once the thread has moved" {
   tab.click("Hint")
   expect caption(tab) == "Try the flashing peg: down 3."
   expect tab.attribute(marked, "transform") == "translate(31 6)"
+}
+
+test "on a phone, the frame slides to keep the side that's being wound in view" {
+  set_time_limit(120s)
+  tab = open_tab("/")
+  tab.resize(360, 740)
+  expect tab.bounding_box(peg(-8, 3)).x > 0.0
+  wind(tab, eye_moves[..2])
+  wait(1s)
+  box = tab.bounding_box(peg(31, 3))
+  expect box.x + box.width < 360.0 and not tab.overflows_horizontally(css("html"))
 }

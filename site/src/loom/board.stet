@@ -4,11 +4,13 @@ import ../rules/peg { Peg, column_gap }
 
 const margin = 3
 
-pub data Board { left: Int, top: Int, width: Int, height: Int }
+// `reach` is how far the side pegs stand out from the picture.
+pub data Board { reach: Int, left: Int, top: Int, width: Int, height: Int }
 
 pub fn Board.around(frame: Frame) -> Board {
   reach = frame.side_pegs.map(peg => max(-peg.x, peg.x - frame.width)).max() else column_gap
   Board {
+    reach,
     left: -reach - margin,
     top: -margin,
     width: frame.width + 2 * (reach + margin),

@@ -18,3 +18,7 @@ path { fill: none }
   text-anchor: middle;
   translate: 0 0.43px;
 }
+
+@media (width < 36rem) {
+  .length { font-size: 1.55px }
+}

@@ -1,6 +1,7 @@
 // The frame, with its pegs and its thread.
 import ../play
 import ../preferences
+import ../rules/frame { starting_side }
 import ../words
 import ./board { Board }
 import ./cords { Cords }
@@ -33,6 +34,7 @@ pub view Loom() {
 
 view PegFrame() {
   live board = Board.around(play.frame)
+  live side = starting_side(min(play.game.winding.next_row(), play.frame.row_count - 1))
 
   // A drag mustn't carry over from one frame to the next.
   task let_go {
@@ -46,6 +48,8 @@ view PegFrame() {
       id="frame"
       viewBox="{@board.left} {@board.top} {@board.width} {@board.height}"
       style.--aspect={F64(@board.width) / F64(@board.height)}
+      style.--side-share={F64(@board.reach) / F64(@board.width)}
+      class="at-{@side.name}"
       role="group"
       aria-label="The frame"
       on.pointermove={hand.move(@board.locate(event), event)}

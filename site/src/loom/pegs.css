@@ -11,7 +11,7 @@
 .reachable:hover .halo, .peg:focus-visible .halo { stroke: white; stroke-width: 0.25 }
 
 .row-head circle { fill: #5b4130; stroke: #b98d5c; stroke-width: 0.12; transition: fill 0.3s }
-.row-head text { fill: var(--ecru); font-size: 1.35px; font-weight: 700; text-anchor: middle; translate: 0 0.47px }
+.row-head text { fill: var(--ecru); font-size: 1.5px; font-weight: 700; text-anchor: middle; translate: 0 0.52px }
 .row-head.next circle { fill: var(--gold); stroke: #7a5513 }
 .row-head.next text { fill: var(--walnut) }
 .row-head.lined_up circle { fill: #3d7a58; stroke: var(--ecru) }
