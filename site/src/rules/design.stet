@@ -12,6 +12,16 @@ pub const longest_name = 24
 pub type Position = Int where 0 <= it < grid_size
 pub data Cell { row: Position, column: Position }
 
+// The cells on a straight line to another, including both ends.
+pub fn Cell.line_to(self, end: Cell) -> List<Cell> {
+  (down, across) = (end.row - @row, end.column - @column)
+  steps = max(1, max(down.abs(), across.abs()))
+  List.filled_by(steps + 1, step => Cell {
+    row: @row + (2 * down * step + steps).floor_div(2 * steps),
+    column: @column + (2 * across * step + steps).floor_div(2 * steps),
+  })
+}
+
 pub type Design { rows: List<List<Dye>> }
 
 pub fn Design.new() -> Design {

@@ -10,12 +10,16 @@ const side = grid_size * cell_width
 pub view Grid(dye: Dye, is_mirrored: Bool) {
   var cursor = Cell { row: grid_size / 2, column: grid_size / 2 }
   var is_painting = false
+  var last_painted: Cell? = none
 
+  // A quick pointer skips cells, so each one is joined to the one before.
   fn paint_under(event: PointerEvent) {
+    previous = @last_painted.take()
     row = position(event.y / event.height) else return
     column = position(event.x / event.width) else return
     @cursor = Cell { row, column }
-    draft.paint(@cursor, dye, is_mirrored)
+    for cell in (previous else @cursor).line_to(@cursor) { draft.paint(cell, dye, is_mirrored) }
+    @last_painted = @cursor
   }
 
   fn move_cursor(down: Int, across: Int) {
@@ -33,6 +37,7 @@ pub view Grid(dye: Dye, is_mirrored: Bool) {
     on.pointerdown={
       if event.button != 0 { return }
       @is_painting = true
+      @last_painted = none
       draft.begin_stroke()
       paint_under(event)
     }

@@ -28,20 +28,20 @@ test "a painted motif becomes a puzzle, which its link gives to a friend" {
   expect tab.texts(css(".shelf strong"))[12..] == ["Salt & pepper?"]
 }
 
-test "a stroke paints until it's let go, even outside the grid, and is undone as one" {
+test "a quick stroke has no gaps, can be let go outside the grid, and is undone as one" {
   set_time_limit(120s)
   (tab, grid) = (open_tab("/"), css("#grid"))
   for control in ["Dye your own", "Madder", "Mirror"] { tab.click(control) }
-  tab.point_at(grid, 4.0, 1.0)
+  tab.point_at(grid, 10.0, 1.0)
   tab.pointer_down()
   tab.point_at(grid, 1.0, 1.0)
   tab.point_at(grid, -1.0, 7.0)
   tab.pointer_up()
   tab.point_at(grid, 20.0, 20.0)
-  expect painted(tab, "madder") == "M0 0h6v3h-6z"
+  expect painted(tab, "madder") == "M0 0h12v3h-12z"
   tab.click("Clear")
   tab.click("Undo stroke")
-  expect painted(tab, "madder") == "M0 0h6v3h-6z"
+  expect painted(tab, "madder") == "M0 0h12v3h-12z"
   tab.click("Undo stroke")
   expect painted(tab, "madder") == "" and tab.is_disabled("Undo stroke")
 }
