@@ -140,3 +140,8 @@ test "on a phone, the frame slides to keep the side that's being wound in view" 
   box = tab.bounding_box(peg(31, 3))
   expect box.x + box.width < 360.0 and not tab.overflows_horizontally(css("html"))
 }
+
+test "clicking and typing at random never breaks the page" {
+  set_time_limit(240s)
+  open_tab("/").run_random_steps(60)
+}

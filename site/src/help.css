@@ -4,8 +4,3 @@ p, details { margin-block: 0.75rem }
 
 .pair { display: flex; flex-wrap: wrap; align-items: center; justify-content: center; gap: 1rem }
 ol { flex: 1 16rem; display: grid; gap: 0.4rem; margin: 0 }
-
-svg { width: 9rem; border-radius: 10px; background: var(--walnut) }
-path { fill: none; stroke: var(--ecru); stroke-width: 0.25 }
-circle { fill: #c9975a }
-text { fill: var(--gold); font-size: 1px; font-weight: 700; text-anchor: middle }

@@ -1,5 +1,6 @@
 import widgets/dialog
 import widgets/shortcuts
+import ./drawing/lengths { Lengths }
 import ./keys
 
 pub view Help(on.close) {
@@ -17,7 +18,7 @@ pub view Help(on.close) {
         </li>
         <li>"Look ahead, since later turns need pegs too. Choose a wound peg to unwind to it."</li>
       </ol>
-      <Lengths/>
+      <Lengths width={144}/>
     </div>
     <p>"Only the strands that cross the picture are scored. Any finished winding can be woven."</p>
     <details>
@@ -26,18 +27,4 @@ pub view Help(on.close) {
     </details>
     <footer><button class="primary" on.click={on.close()}>"Got it"</button></footer>
   </dialog.Dialog>
-}
-
-view Lengths() {
-  <svg
-    viewBox="-1.4 -1.8 6.8 6.2"
-    role="img"
-    aria-label="A step uses 4 across, 3 up or down, and 5 on the slant"
-  >
-    <path d="M0 0H4V3z"/>
-    for (x, y) in [(0, 0), (4, 0), (4, 3)] key (x, y) { <circle cx={x} cy={y} r="0.45"/> }
-    <text x="2" y="-0.5">"4"</text>
-    <text x="4.7" y="1.85">"3"</text>
-    <text x="1.4" y="2.5">"5"</text>
-  </svg>
 }

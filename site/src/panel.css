@@ -12,7 +12,7 @@
 h2 { font-size: 1.5rem; overflow-wrap: anywhere }
 
 .motif { display: grid; align-items: center; padding: 0.9rem; border-radius: 8px; background: var(--ecru) }
-.motif :global(svg) { width: 100%; max-height: 10rem }
+.motif :global(svg) { width: 100%; max-height: 9rem }
 
 dl { display: flex; gap: 0.25rem 1.75rem; flex-wrap: wrap; margin: 0 }
 dl div { display: block }
@@ -22,6 +22,8 @@ dd { margin: 0; font: 700 1.6rem/1.2 var(--font-heading) }
 .tools { display: grid; grid-template-columns: 1fr 1fr; gap: 0.5rem }
 .tools button { padding-inline: 0.4rem }
 
+.key { display: flex; align-items: center; gap: 0.75rem; color: var(--muted-foreground); font-size: 0.82rem }
+.switches { display: flex; flex-wrap: wrap; gap: 0.5rem 1.5rem }
 .extras { display: grid; gap: 0.6rem; margin-top: auto }
 
 /* The buttons come first when the card is under the frame, so that they stay close to it. */

@@ -2,6 +2,7 @@
 import browser
 import icons { Icon }
 import widgets/toasts
+import ./drawing/lengths { Lengths }
 import ./drawing/shapes { MotifPicture }
 import ./play
 import ./preferences { Switches }
@@ -26,8 +27,12 @@ pub view Panel() {
         <div><dt>"Match"</dt><dd>"{score.percent(play.game)}%"</dd></div>
       </dl>
     </div>
+    <div class="key">
+      <Lengths width={84}/>
+      <p>"Each step uses this much thread, and moves every band that comes after it."</p>
+    </div>
     <div class="extras">
-      <div class="row"><Switches/></div>
+      <div class="switches"><Switches/></div>
       <button on.click={copy_link()}><Icon name={icons.link}/>"Copy link"</button>
     </div>
   </aside>

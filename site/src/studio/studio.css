@@ -3,6 +3,9 @@ h2 { font-size: 1.5rem; outline: none }
 
 .bench { display: grid; gap: 1.25rem; margin-top: 1rem }
 
+form { display: flex; flex-direction: column }
+footer { margin-top: auto }
+
 @media (width >= 40rem) {
   .bench { grid-template-columns: 3fr 2fr }
 }
