@@ -58,7 +58,7 @@ fn choose_detour(start: Winding, difficulty: Difficulty, edit rng: Rng) -> List<
   for _ in 0..difficulty.steps {
     var pegs = winding.reachable().filter(peg => peg != start.goal())
     rng.shuffle(edit pegs)
-    peg = pegs.first_where(it => can_arrive_by(led_to(winding, it), latest_start)) else break
+    peg = pegs.first_where(it => can_arrive_by(led_to(copy winding, it), latest_start)) else break
     winding = led_to(winding, peg)
     route.push(peg)
   }

@@ -20,7 +20,7 @@ pub fn Hint.find(game: Game) -> Hint? {
   if score.percent(game) == 100 { return none }
   if winning_move(game) is some(peg) { return :lead_to(peg) }
   for kept in reverse 1..game.moves.size {
-    if winning_move(Game.replay(game.puzzle, game.moves[..kept])) is not none {
+    if winning_move(Game.replay(copy game.puzzle, game.moves[..kept])) is not none {
       return :unwind_to(game.moves[kept - 1])
     }
   }
@@ -34,7 +34,7 @@ fn winning_move(game: Game) -> Peg? {
   row = winding.next_row()
   if winding.is_finished() or winding.starts != wanted[..row] { return none }
   route = try routes.arriving_at(winding, wanted[row]).first_where(it => {
-    next = led_along(winding, it)
+    next = led_along(copy winding, it)
     can_finish(game.puzzle, next, :left) and can_finish(game.puzzle, next, :right)
   })
 
@@ -47,9 +47,9 @@ fn can_finish(puzzle: Puzzle, winding: Winding, side: Side) -> Bool {
   if winding.is_finished() { return true }
   row = winding.next_row()
   if starting_side(row) != side {
-    return can_finish(puzzle, led_to(winding, winding.goal()), side)
+    return can_finish(puzzle, led_to(copy winding, winding.goal()), side)
   }
 
   choices = routes.arriving_at(winding, winding.used() + puzzle.turn_length(row))
-  choices.any(route => can_finish(puzzle, led_along(winding, route), side))
+  choices.any(route => can_finish(puzzle, led_along(copy winding, route), side))
 }

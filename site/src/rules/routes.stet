@@ -30,7 +30,11 @@ pub fn shortest(winding: Winding) -> List<Peg>? {
     for peg in trail.winding.reachable() {
       if settled.has(peg) { continue }
       length = trail.length + try span(tip, peg)
-      trails.push(Trail { winding: led_to(trail.winding, peg), route: trail.route + [peg], length })
+      trails.push(Trail {
+        winding: led_to(copy trail.winding, peg),
+        route: trail.route + [peg],
+        length,
+      })
     }
 
     trails.sort_by(it => -it.length)
@@ -49,7 +53,7 @@ pub fn arriving_at(winding: Winding, start: Int) -> List<List<Peg>> {
     if peg == goal {
       if slack == 0 { routes.push([peg]) }
     } else if is_within(peg, goal, slack) {
-      for rest in arriving_at(led_to(winding, peg), start) { routes.push([peg] + rest) }
+      for rest in arriving_at(led_to(copy winding, peg), start) { routes.push([peg] + rest) }
     }
   }
 
