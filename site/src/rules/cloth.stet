@@ -10,6 +10,10 @@ Cloth is Json
 // Returns none until every row is wound.
 pub fn Cloth.weave(game: Game) -> Cloth? {
   claim (result is none) == not game.winding.is_finished()
+  claim if result is some(cloth) {
+    cloth.strands.size == game.winding.frame.row_count
+      and (every row, strand in cloth.strands { strand == score.strand(game, row) })
+  }
 
   if not game.winding.is_finished() { return none }
   strands = List.filled_by(game.winding.starts.size, row => score.strand(game, row))

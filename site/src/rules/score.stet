@@ -46,6 +46,10 @@ pub fn rows_lined_up(game: Game) -> Int {
 // with any flaw scores less than 100.
 pub fn percent(game: Game) -> Int {
   spec rows_wound = game.winding.starts.size
+  spec area = game.winding.frame.row_count * game.winding.frame.width
+
+  // Only the strands that cross the picture count.
+  claim result == 100 * range_list(0, rows_wound).sum(row => matches_in(game, row)) / area
   claim 0 <= result <= 100
 
   // Rows that aren't wound earn nothing, however much thread is on the side pegs.
@@ -56,6 +60,7 @@ pub fn percent(game: Game) -> Int {
   frame = game.winding.frame
   var matches = 0
   for row in 0..game.winding.starts.size {
+    invariant matches == range_list(0, row).sum(done => matches_in(game, done))
     invariant 0 <= matches <= row * frame.width
     invariant (matches == row * frame.width) == (every done in 0..row { shows_motif(game, done) })
 

@@ -85,6 +85,11 @@ pub fn Winding.lead(edit self, peg: Peg) {
   claim @stops[..old @stops.size] == old @stops and @starts[..old @starts.size] == old @starts
   claim if succeeds { @stops[old @stops.size].peg == peg }
 
+  // A detour stays beside the picture and adds no strand to it.
+  claim if succeeds and peg != old @goal() {
+    (peg.x < 0 or peg.x > @frame.width) and @starts == old @starts
+  }
+
   if @refusal(peg) is some(reason) { fail reason }
   along = @used() + (span(@tip(), peg) else panic("a crooked stretch was allowed"))
   row = @next_row()
