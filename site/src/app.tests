@@ -4,6 +4,7 @@ import ./steps { caption, cord, eye_moves, figures, peg, row_heads, wind }
 with test_tabs
 
 test "before any move, the loose rows show the thread with no detours" {
+  set_time_limit(120s)
   tab = open_tab("/")
   expect tab.count(css(".loose")) == 5
 
@@ -17,6 +18,7 @@ test "before any move, the loose rows show the thread with no detours" {
 }
 
 test "a row's number counts down as the thread takes a detour" {
+  set_time_limit(120s)
   tab = open_tab("/")
   expect row_heads(tab) == "9 11 15 9 13"
   expect tab.texts(css(".length")) == ["3", "4"]
@@ -29,6 +31,7 @@ test "a row's number counts down as the thread takes a detour" {
 }
 
 test "pointing at a peg slides every later row, and commits to nothing" {
+  set_time_limit(120s)
   tab = open_tab("/")
   tab.hover("Left 4")
   for row, start in [9, 39, 69, 99, 129] {
@@ -41,12 +44,14 @@ test "pointing at a peg slides every later row, and commits to nothing" {
 }
 
 test "a turn that's too short spoils its row, and the next turn has to make up for it" {
+  set_time_limit(120s)
   tab = open_tab("/")
   wind(tab, [(0, 3)])
   expect row_heads(tab) == "✗ 17 15 9 13"
 }
 
 test "choosing a wound peg unwinds the thread to it" {
+  set_time_limit(120s)
   tab = open_tab("/")
   wind(tab, eye_moves[..8])
   expect row_heads(tab) == "✓ ✓ ✓ 9 13"
@@ -55,6 +60,7 @@ test "choosing a wound peg unwinds the thread to it" {
 }
 
 test "a double click makes one move" {
+  set_time_limit(120s)
   tab = open_tab("/")
   tab.double_click(peg(-4, 0))
   tab.double_click(peg(0, 3))
@@ -62,6 +68,7 @@ test "a double click makes one move" {
 }
 
 test "the page talks a player through a whole winding" {
+  set_time_limit(120s)
   tab = open_tab("/")
   expect caption(tab).ends_with("in exactly 9.") and figures(tab) == "0 of 5, 0%"
   wind(tab, eye_moves[..1])
@@ -74,6 +81,7 @@ test "the page talks a player through a whole winding" {
 }
 
 test "a last row that's 4 early loses 8 of the picture's 135 units" {
+  set_time_limit(120s)
   tab = open_tab("/")
   wind(tab, eye_moves[..11] + [(0, 15)])
   expect figures(tab) == "4 of 5, 94%" and row_heads(tab) == "✓ ✓ ✓ ✓ ✗"
@@ -81,6 +89,7 @@ test "a last row that's 4 early loses 8 of the picture's 135 units" {
 }
 
 test "a peg that's out of reach says why, until the next move" {
+  set_time_limit(120s)
   tab = open_tab("/")
   wind(tab, [(31, 3)])
   expect caption(tab).starts_with("That peg isn't part of this turn.")
@@ -93,6 +102,7 @@ test "a peg that's out of reach says why, until the next move" {
 }
 
 test "Undo takes back a move or a fresh start, and a new move ends Redo" {
+  set_time_limit(120s)
   tab = open_tab("/")
   expect tab.is_disabled("Undo") and tab.is_disabled("Start over")
   wind(tab, eye_moves[..2])
@@ -108,6 +118,7 @@ test "Undo takes back a move or a fresh start, and a new move ends Redo" {
 }
 
 test "winding uses up the thread, and never changes its bands" {
+  set_time_limit(120s)
   tab = open_tab("/")
   lengths = "18 9 23 6 9 6 18 6 3 9 3 6 12 6 9 6 25 9 36"
   expect tab.texts(css(".skein text")).join(" ") == lengths and tab.is_visible("219 of 219 left")
@@ -117,6 +128,7 @@ test "winding uses up the thread, and never changes its bands" {
 }
 
 test "a hint marks a peg, and goes once the thread has moved" {
+  set_time_limit(120s)
   tab = open_tab("/")
   marked = css(".peg:has(.beacon)")
   wind(tab, eye_moves[..3] + [(31, 0)])

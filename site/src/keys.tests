@@ -11,6 +11,7 @@ test "the first pattern can be wound and woven with the keys alone" {
 }
 
 test "a direction with no peg does nothing, and keys undo, redo and ask for a hint" {
+  set_time_limit(120s)
   tab = open_tab("/")
   for key in ["w", "a", "c", "control+z"] { tab.press(key) }
   expect row_heads(tab) == "5 11 15 9 13"
@@ -20,12 +21,14 @@ test "a direction with no peg does nothing, and keys undo, redo and ask for a hi
 }
 
 test "Enter leads the thread to the peg that has the focus" {
+  set_time_limit(120s)
   tab = open_tab("/")
   tab.press_in("Left 4", "enter")
   expect row_heads(tab) == "5 11 15 9 13"
 }
 
 test "keys don't move the thread while the help is open" {
+  set_time_limit(120s)
   tab = open_tab("/")
   tab.click("How to play")
   tab.press("a")

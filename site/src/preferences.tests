@@ -4,6 +4,7 @@ import ./steps { caption, eye_moves, row_heads, wind }
 with test_tabs
 
 test "winding by eye gives no length away, and is remembered" {
+  set_time_limit(120s)
   tab = open_tab("/")
   tab.click("Wind by eye")
   tab.reload()

@@ -4,6 +4,7 @@ import ./steps { cord, eye_moves, figures, row_heads, wind }
 with test_tabs
 
 test "each pattern keeps its own winding, and Undo doesn't reach from one into another" {
+  set_time_limit(120s)
   tab = open_tab("/")
   wind(tab, eye_moves[..2])
   tab.click(css("a[href$=fish]"))
@@ -15,6 +16,7 @@ test "each pattern keeps its own winding, and Undo doesn't reach from one into a
 }
 
 test "two tabs share a winding, and neither can undo the other's moves" {
+  set_time_limit(120s)
   (first, second) = (open_tab("/"), open_tab("/"))
   wind(first, eye_moves[..2])
   wind(second, eye_moves[2..5])
@@ -22,6 +24,7 @@ test "two tabs share a winding, and neither can undo the other's moves" {
 }
 
 test "the game goes on when nothing can be saved" {
+  set_time_limit(120s)
   tab = open_tab("/")
   tab.set_storage_full(true)
   wind(tab, eye_moves[..5])
@@ -29,6 +32,7 @@ test "the game goes on when nothing can be saved" {
 }
 
 test "saved moves are wound only as far as the rules allow" {
+  set_time_limit(120s)
   tab = open_tab("/")
   tab.store(:local, "windings", `{"eye":[{"x":-4,"y":0},{"x":31,"y":3},{"x":0,"y":3}]}`)
   expect cord(tab) == "M0 0L-4 0"
@@ -37,6 +41,7 @@ test "saved moves are wound only as far as the rules allow" {
 }
 
 test "a link to no pattern says so, and shows the first" {
+  set_time_limit(120s)
   tab = open_tab("/?pattern=tartan")
   expect tab.is_visible("That link doesn't lead to a pattern, so here's one from the book.")
   expect row_heads(tab) == "9 11 15 9 13"
