@@ -57,3 +57,11 @@ test "the saved picture has the strokes that the page shows" {
     expect file.body.contains(tab.attribute(css(".cloth path:nth-child({n})"), "d") else "missing")
   }
 }
+
+test "the second click of a double click doesn't press the button that takes Weave's place" {
+  set_time_limit(120s)
+  tab = open_tab("/")
+  wind(tab, eye_moves)
+  tab.double_click(weave)
+  expect tab.count(css(".cloth")) == 1 and tab.downloads().is_empty()
+}
