@@ -1,5 +1,5 @@
 import test_tabs { css, open_tab, wait }
-import ./steps { caption, cord, eye_moves, figures, peg, row_heads, wind }
+import ./steps { caption, cord, drawn_bands, eye_moves, figures, peg, row_heads, wind }
 
 with test_tabs
 
@@ -15,6 +15,9 @@ test "before any move, the loose rows show the thread with no detours" {
 
   expect tab.attribute(css(".loose .row-1"), "transform") == "translate(27 6) scale(-1 1)"
   expect tab.attribute(css(".sketch .cells-madder"), "d") == "M9 6h9v3h-9z"
+
+  // The dyer started the third row at 9 + 27 + 11 + 27 + 15, and its madder is 9 further on.
+  expect drawn_bands(tab, "#thread [stroke='#ad3528']") == ["0: 98 to 107"]
 }
 
 test "a row's number counts down as the thread takes a detour" {
@@ -27,6 +30,7 @@ test "a row's number counts down as the thread takes a detour" {
   tab.click("Down and right 5, and across row 1")
   expect row_heads(tab) == "✓ 11 15 9 13"
   expect cord(tab) == "M0 0L-4 0M-4 0L0 3"
+  expect tab.attribute(css(".outlook"), "d") == "M27 3L27 6M0 6L0 9M27 9L27 12M0 12L0 15"
   expect tab.attribute(css(".wound .row-0 use"), "style") == "translate: -9px;"
 }
 

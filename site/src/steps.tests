@@ -26,3 +26,16 @@ pub fn cord(tab: BrowserTab) -> Text { tab.attribute(css(".twist"), "d") else ""
 pub fn caption(tab: BrowserTab) -> Text { tab.texts(css(".caption")).join("") }
 
 pub fn figures(tab: BrowserTab) -> Text { tab.texts(css(".summary dd")).join(", ") }
+
+// Reads a path of fibers back as bands, each with its row and its two ends to the nearest unit.
+pub fn drawn_bands(tab: BrowserTab, selector: Str) -> List<Text> {
+  var found = List<Text>()
+  path = tab.attribute(css(selector), "d") else ""
+  for dash in path.replace("H", " ").split('M') {
+    [from, y, to] = dash.words().list().filter_map(word => word.to_float()) else continue
+    band = "{(y / 3.0).floor().to_fixed(0)}: {from.to_fixed(0)} to {to.to_fixed(0)}"
+    if not found.has(band) { found.push(band) }
+  }
+
+  found
+}

@@ -1,5 +1,5 @@
 import test_tabs { css, open_tab }
-import ./steps { caption, eye_moves, figures, wind }
+import ./steps { caption, drawn_bands, eye_moves, figures, wind }
 
 with test_tabs
 
@@ -64,4 +64,17 @@ test "the second click of a double click doesn't press the button that takes Wea
   wind(tab, eye_moves)
   tab.double_click(weave)
   expect tab.count(css(".cloth")) == 1 and tab.downloads().is_empty()
+}
+
+test "a last row that drifted by 4 is drawn that way in the cloth, and in the book" {
+  set_time_limit(120s)
+  tab = open_tab("/")
+  wind(tab, eye_moves[..11] + [(0, 15)])
+  tab.click(weave)
+  swatch = drawn_bands(tab, ".woven [stroke='#26407c']")
+  expect swatch.first() == "0: 9 to 18" and swatch.last() == "4: 13 to 22"
+
+  // The cloth has a plain row above the picture, and 5 plain units before it.
+  cloth = drawn_bands(tab, ".cloth [stroke='#94a3c0'] + [stroke='#26407c']")
+  expect cloth.first() == "1: 14 to 23" and cloth.has("5: 18 to 27")
 }
