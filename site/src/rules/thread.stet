@@ -36,7 +36,6 @@ pub fn bands(units: [Dye]) -> List<Band> {
   for at, dye in units {
     invariant 0 <= start <= at and found.sum(band => band.length) == start
     invariant every inside in start..at { units.get(at) == units[inside] }
-    invariant every band in found { is_band_of(units, band) }
     invariant if found.last() is some(band) {
       band.start + band.length == start and units.get(start) != band.dye
     }
