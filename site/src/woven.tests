@@ -78,3 +78,16 @@ test "a last row that drifted by 4 is drawn that way in the cloth, and in the bo
   cloth = drawn_bands(tab, ".cloth [stroke='#94a3c0'] + [stroke='#26407c']")
   expect cloth.first() == "1: 14 to 23" and cloth.has("5: 18 to 27")
 }
+
+test "a worse cloth from one tab doesn't replace what another has saved" {
+  set_time_limit(120s)
+  tab = open_tab("/")
+  wind(tab, eye_moves[..11] + [(0, 15)])
+  saved = `{"eye":{"strands":[["madder"]],"percent":95},"fish":{"strands":[],"percent":40}}`
+  tab.store(:local, "cloths", saved)
+  tab.click(weave)
+  expect figures(tab) == "4 of 5, 94%" and caption(tab).starts_with("A fine cloth")
+  tab.reload()
+  expect tab.texts(css(".shelf small"))[..3] == ["Woven, 95%", "Gentle", "Woven, 40%"]
+  expect drawn_bands(tab, ".woven [stroke='#ad3528']") == ["0: 0 to 1"]
+}

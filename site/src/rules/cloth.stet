@@ -15,9 +15,36 @@ pub fn Cloth.weave(game: Game) -> Cloth? {
       and (every row, strand in cloth.strands { strand == score.strand(game, row) })
   }
 
+  // The book shows the match that the frame showed, and that's true of the cloth's own strands.
+  claim if result is some(cloth) {
+    cloth.percent == score.percent(game)
+      and cloth.percent == score.share_right(cloth.strands, game.puzzle.motif)
+  }
+
+  // A cloth with a flaw is never called flawless, and one with none always is.
+  claim if result is some(cloth) {
+    (cloth.percent == 100) == score.is_flawless(cloth.strands, game.puzzle.motif)
+  }
+
   if not game.winding.is_finished() { return none }
   strands = List.filled_by(game.winding.starts.size, row => score.strand(game, row))
+  proof score.scores_the_strands(game, strands)
   Cloth { strands, percent: score.percent(game) }
+}
+
+// Keeps a cloth under its pattern's id, unless a better one is there. A tie goes to the new one.
+pub fn keep_best(edit cloths: Map<Text, Cloth>, id: Str, cloth: Cloth) {
+  spec is_beaten = (old cloths).get(id) is some(best) and best.percent > cloth.percent
+  claim cloths.get(id) == if is_beaten { (old cloths).get(id) } else { cloth }
+  claim every other: Text { other == id or cloths.get(other) == (old cloths).get(other) }
+
+  // Weaving again never costs anyone a cloth or a point, on any pattern.
+  claim every woven, earlier in old cloths {
+    cloths.get(woven) is some(now) and now.percent >= earlier.percent
+  }
+
+  if cloths.get(id) is some(kept) and kept.percent > cloth.percent { return }
+  cloths[id] = cloth
 }
 
 // Repeats the picture three times across, with the middle one mirrored as a folded warp would be,

@@ -1,5 +1,6 @@
 // The score compares the motif with the strands that cross the picture area, unit by unit.
 import ./game { Game }
+import ./motif { Motif }
 import ./thread { Dye }
 
 // The colors that a wound row shows, from left to right.
@@ -80,4 +81,52 @@ spec fn shows_motif(game: Game, row: Int) -> Bool {
 pub proof fn any_detours_of_the_right_length_win(game: Game) {
   require game.winding.starts == game.puzzle.solution.starts
   claim percent(game) == 100
+}
+
+// The next three judge some strands by a motif, whose cells are 3 units wide. They share no code
+// with the score.
+spec fn is_right(strands: [List<Dye>], motif: Motif, row: Int, x: Int) -> Bool {
+  strands.get(row)?.get(x) == motif.rows.get(row)?.get(x / 3)
+}
+
+pub spec fn is_flawless(strands: [List<Dye>], motif: Motif) -> Bool {
+  every row in 0..motif.rows.size {
+    every x in 0..3 * motif.column_count { is_right(strands, motif, row, x) }
+  }
+}
+
+pub spec fn share_right(strands: [List<Dye>], motif: Motif) -> Int {
+  width = 3 * motif.column_count
+  right = range_list(0, strands.size)
+    .sum(row => range_list(0, width).count(x => is_right(strands, motif, row, x)))
+  100 * right / (motif.rows.size * width)
+}
+
+// The score can be told from the strands and the motif alone, so nothing else has a part in it.
+pub proof fn scores_the_strands(game: Game, strands: [List<Dye>]) {
+  require strands.size == game.winding.starts.size
+  require every row, shown in strands { shown == strand(game, row) }
+  claim percent(game) == share_right(strands, game.puzzle.motif)
+  claim (percent(game) == 100) == is_flawless(strands, game.puzzle.motif)
+
+  (motif, width) = (game.puzzle.motif, game.winding.frame.width)
+  prove width == 3 * motif.column_count and motif.rows.size == game.winding.frame.row_count
+  prove every row in 0..strands.size {
+    every x in 0..width {
+      is_right(strands, motif, row, x) == (shown_at(game, row, x) == motif.dye_at(row, x))
+    }
+  }
+
+  prove every row in 0..strands.size {
+    matches_in(game, row) == range_list(0, width).count(x => is_right(strands, motif, row, x))
+  }
+
+  prove range_list(0, strands.size).sum(row => matches_in(game, row))
+    == range_list(0, strands.size)
+      .sum(row => range_list(0, width).count(x => is_right(strands, motif, row, x)))
+  prove every row in 0..strands.size {
+    shows_motif(game, row) == every x in 0..width { is_right(strands, motif, row, x) }
+  }
+
+  prove if not game.winding.is_finished() { not is_right(strands, motif, strands.size, 0) }
 }
