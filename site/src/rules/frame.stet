@@ -5,7 +5,7 @@ import ./peg { Peg, row_gap }
 pub type Side = left | right
 
 pub data Frame { width: Int, row_count: Int, side_pegs: List<Peg> }
-  where width > 0 and row_count > 0
+  where width > 0 and row_count > 0 and side_pegs.all(peg => peg.x < 0 or peg.x > width)
 
 // The thread is tied on here, just above the first row.
 pub const knot = Peg { x: 0, y: 0 }

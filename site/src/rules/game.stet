@@ -1,6 +1,7 @@
 // A game is a puzzle's thread, and as much of it as the player has wound.
 import ./peg { Peg, span }
 import ./puzzle { Puzzle }
+import ./routes { led_to }
 import ./winding { Refusal, Winding }
 
 // `moves` has the pegs that the player chose, which is all that's needed to wind it again.
@@ -26,6 +27,12 @@ pub fn Game.replay(take puzzle: Puzzle, moves: [Peg]) -> Game {
 
 // Says why the thread can't go to a peg next, or returns none if it can.
 pub fn Game.refusal(self, peg: Peg) -> Refusal? {
+  // A move that the frame allows is refused just when it would use more thread than there is.
+  claim if @winding.refusal(peg) is some(reason) { result == reason }
+  claim if led_to(@winding, peg) returns next {
+    if next.used() <= @puzzle.thread.length() { result is none } else { result == :out_of_thread }
+  }
+
   if @winding.refusal(peg) is some(reason) { return reason }
   length = span(@winding.tip(), peg) else return :crooked
   crossing = if peg == @winding.goal() { @winding.frame.width } else { 0 }
@@ -33,6 +40,9 @@ pub fn Game.refusal(self, peg: Peg) -> Refusal? {
 }
 
 pub fn Game.reachable(self) -> List<Peg> {
+  // The pegs that are ringed are just the ones that the thread may go to.
+  claim every peg: Peg { result.has(peg) == (@refusal(peg) is none) }
+
   @winding.reachable().filter(peg => @refusal(peg) is none)
 }
 

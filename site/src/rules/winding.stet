@@ -1,6 +1,6 @@
 // A winding is the way that a thread has been led round a frame. It knows lengths, and no colors.
 import ./frame { Frame, knot }
-import ./peg { Peg, is_distance, row_gap, span }
+import ./peg { Peg, is_distance, is_on_a_line, row_gap, runs_through, span }
 
 // `along` is the length of thread from the knot to this peg.
 pub data Stop { peg: Peg, along: Int }
@@ -40,6 +40,41 @@ pub type Winding {
   claim every stop in @stops {
     stop.peg.x < 0 or stop.peg.x > @frame.width or stop.peg.y <= row_gap * @starts.size
   }
+  // The thread keeps to the grid's lines, and never runs through a side peg.
+  claim every i in 1..@stops.size { is_clear(@frame, @stops[i - 1].peg, @stops[i].peg) }
+  // Nor does it run through a peg at the picture's edge, though no move is checked for that.
+  claim every i in 1..@stops.size { misses_edge_pegs(@frame, @stops[i - 1].peg, @stops[i].peg) }
+  // The rows are the only stretches in the picture, so none that lies there goes unscored.
+  claim every i in 1..@stops.size {
+    enters_picture(@frame, @stops[i - 1].peg, @stops[i].peg) == @starts.has(@stops[i - 1].along)
+  }
+  // The thread ends just above the next row's first peg, or at a side peg on that side.
+  claim is_side_peg_for(@frame, @starts.size, @stops[@stops.size - 1].peg)
+    or is_above_entry(@frame, @starts.size, @stops[@stops.size - 1].peg)
+
+pub spec fn is_clear(frame: Frame, from: Peg, to: Peg) -> Bool {
+  is_on_a_line(from, to) and (every peg in frame.side_pegs { not runs_through(from, to, peg) })
+}
+
+pub spec fn is_side_peg_for(frame: Frame, row: Int, peg: Peg) -> Bool {
+  frame.side_pegs.has(peg) and if row % 2 == 0 { peg.x < 0 } else { peg.x > frame.width }
+}
+
+spec fn is_above_entry(frame: Frame, row: Int, peg: Peg) -> Bool {
+  peg.y == row_gap * row and peg.x == if row % 2 == 0 { 0 } else { frame.width }
+}
+
+spec fn misses_edge_pegs(frame: Frame, from: Peg, to: Peg) -> Bool {
+  every peg: Peg {
+    if (peg.x == 0 or peg.x == frame.width) and peg.y % row_gap == 0 {
+      not runs_through(from, to, peg)
+    }
+  }
+}
+
+spec fn enters_picture(frame: Frame, from: Peg, to: Peg) -> Bool {
+  max(from.x, to.x) > 0 and min(from.x, to.x) < frame.width
+}
 
 pub fn Winding.new(take frame: Frame) -> Winding {
   claim result.frame == frame and result.used() == 0 and result.starts.is_empty()
@@ -63,6 +98,11 @@ pub fn Winding.holds(self, peg: Peg) -> Bool { @stops.any(stop => stop.peg == pe
 
 // Says why the thread can't go to a peg next, or returns none if it can.
 pub fn Winding.refusal(self, peg: Peg) -> Refusal? {
+  // It may go to the next row's first peg or a side peg on that side, if that's free and in sight.
+  spec is_in_turn = peg == @goal() or is_side_peg_for(@frame, @starts.size, peg)
+  claim (result is none)
+    == (not @is_finished() and is_in_turn and not @holds(peg) and is_clear(@frame, @tip(), peg))
+
   tip = @tip()
   if @is_finished() { return :finished }
   if peg != @goal() and not @frame.is_beside(@next_row(), peg) { return :out_of_turn }
@@ -74,6 +114,8 @@ pub fn Winding.refusal(self, peg: Peg) -> Refusal? {
 }
 
 pub fn Winding.reachable(self) -> List<Peg> {
+  claim every peg: Peg { result.has(peg) == (@refusal(peg) is none) }
+
   @frame.pegs_for(@next_row()).filter(peg => @refusal(peg) is none)
 }
 
