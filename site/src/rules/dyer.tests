@@ -1,8 +1,11 @@
+import ./design { fewest_rows, grid_size }
 import ./game { Game }
+import ./samples { drawn }
 import ./score
+import ./solvable { follow_the_dyer }
 import ./thread { Dye }
 
-type Cells = Int where 1 <= it <= 5
+type Cells = Int where 1 <= it <= grid_size
 
 // Walks the dyer's winding with a ruler, and notes the dye that falls on each unit of the picture.
 // It shares no arithmetic with the rules.
@@ -49,4 +52,17 @@ test "measured with a ruler, the dyer's winding makes any motif" (
   }
 
   expect score.percent(game) == 100
+}
+
+// The proofs don't show that the dyer returns a puzzle, only that one which it returns can be won.
+test "a drawing of every size and difficulty is dyed, with no turn too long, and is won" {
+  difficulty = each(Difficulty.all)
+  for rows in fewest_rows..=grid_size {
+    for columns in 1..=grid_size {
+      puzzle = drawn(rows, columns, difficulty, rows * grid_size + columns).puzzle()
+      expect puzzle.motif.rows.size == rows and puzzle.motif.column_count == columns
+      for row in 0..rows { expect 3 <= puzzle.turn_length(row) <= difficulty.longest }
+      expect score.percent(follow_the_dyer(puzzle)) == 100
+    }
+  }
 }

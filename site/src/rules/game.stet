@@ -1,8 +1,8 @@
 // A game is a puzzle's thread, and as much of it as the player has wound.
-import ./peg { Peg, span }
+import ./peg { Peg, is_distance, span }
 import ./puzzle { Puzzle }
 import ./routes { led_to }
-import ./winding { Refusal, Winding }
+import ./winding { Refusal, Winding, is_one_move_on }
 
 // `moves` has the pegs that the player chose, which is all that's needed to wind it again.
 pub type Game {
@@ -25,8 +25,21 @@ pub fn Game.replay(take puzzle: Puzzle, moves: [Peg]) -> Game {
   Game(puzzle).after(moves)
 }
 
+// A player may make any move that the frame allows, if there's thread enough to end it.
+pub spec fn Game.allows(self, peg: Peg) -> Bool {
+  width = @winding.frame.width
+  crossing = if 0 <= peg.x <= width { width } else { 0 }
+  @winding.allows(peg) and every length: Int {
+    if is_distance(@winding.tip(), peg, length) {
+      @winding.used() + length + crossing <= @puzzle.thread.length()
+    }
+  }
+}
+
 // Says why the thread can't go to a peg next, or returns none if it can.
 pub fn Game.refusal(self, peg: Peg) -> Refusal? {
+  claim (result is none) == @allows(peg)
+
   // A move that the frame allows is refused just when it would use more thread than there is.
   claim if @winding.refusal(peg) is some(reason) { result == reason }
   claim if led_to(@winding, peg) returns next {
@@ -41,7 +54,7 @@ pub fn Game.refusal(self, peg: Peg) -> Refusal? {
 
 pub fn Game.reachable(self) -> List<Peg> {
   // The pegs that are ringed are just the ones that the thread may go to.
-  claim every peg: Peg { result.has(peg) == (@refusal(peg) is none) }
+  claim every peg: Peg { result.has(peg) == @allows(peg) }
 
   @winding.reachable().filter(peg => @refusal(peg) is none)
 }
@@ -51,6 +64,7 @@ pub fn Game.lead(edit self, peg: Peg) {
   claim identical(@puzzle, old @puzzle)
   claim fails == (old @refusal(peg) is not none)
   claim if fails { identical(self, old self) } else { @moves == old @moves + [peg] }
+  claim if succeeds { is_one_move_on(old @winding, peg, @winding) }
 
   if @refusal(peg) is some(reason) { fail reason }
   @winding.lead(peg)

@@ -5,4 +5,8 @@ import ./puzzle { Puzzle }
 
 pub data Pattern { key id: Text, name: Text, motif: Motif, difficulty: Difficulty, seed: Int }
 
-pub fn Pattern.puzzle(self) -> Puzzle { dyer.make_puzzle(@motif, @difficulty, @seed) }
+pub fn Pattern.puzzle(self) -> Puzzle {
+  claim result.motif == @motif
+
+  dyer.make_puzzle(@motif, @difficulty, @seed)
+}

@@ -5,11 +5,16 @@
 //        o  0-----+  o
 //           +-----1
 //        o  2-----+
+import random
+import ./design { Cell, Design }
+import ./dyer { Difficulty }
 import ./frame { Frame }
 import ./game { Game }
 import ./motif { Motif }
+import ./pattern { Pattern }
 import ./peg { Peg }
 import ./puzzle { Puzzle }
+import ./thread { Dye }
 import ./winding { Winding }
 
 pub fn at(x: Int, y: Int) -> Peg { Peg { x, y } }
@@ -35,3 +40,19 @@ pub fn small_puzzle() -> Puzzle {
 }
 
 pub fn played(moves: [Peg]) -> Game { Game.replay(small_puzzle(), moves) }
+
+// Paints a motif at random, as someone might in the studio. About one row in four is left blank.
+pub fn drawn(rows: Int, columns: Int, difficulty: Difficulty, seed: Int) -> Pattern {
+  var rng = random.new(seed), drawing = Design()
+  for row in 0..rows {
+    if rng.chance(0.25) { continue }
+    for column in 0..columns {
+      drawing.paint(Cell { row, column }, Dye.all[rng.below(Dye.all.size)], false)
+    }
+  }
+
+  // Two corners keep it from being cropped.
+  drawing.paint(Cell { row: 0, column: 0 }, :indigo, false)
+  drawing.paint(Cell { row: rows - 1, column: columns - 1 }, :madder, false)
+  drawing.to_pattern("Doodle", difficulty) else panic("the studio refused a drawing")
+}

@@ -48,9 +48,29 @@ pub type Winding {
   claim every i in 1..@stops.size {
     enters_picture(@frame, @stops[i - 1].peg, @stops[i].peg) == @starts.has(@stops[i - 1].along)
   }
+  // Between one row and the next, the thread only visits side pegs on that side.
+  claim every stop in @stops {
+    every row in 0..=@starts.size {
+      if is_in_turn(@starts, @frame.width, row, stop.along) {
+        is_side_peg_for(@frame, row, stop.peg)
+      }
+    }
+  }
+  // A row is one straight stretch.
+  claim every stop in @stops {
+    every start in @starts { stop.along <= start or stop.along >= start + @frame.width }
+  }
+  // A finished winding ends with its last row.
+  claim if @starts.size == @frame.row_count {
+    @stops[@stops.size - 1].along == @starts[@starts.size - 1] + @frame.width
+  }
+  // The stops are listed in the order that the thread reaches them.
+  claim every later in 0..@stops.size {
+    every earlier in 0..later { @stops[earlier].along < @stops[later].along }
+  }
   // The thread ends just above the next row's first peg, or at a side peg on that side.
   claim is_side_peg_for(@frame, @starts.size, @stops[@stops.size - 1].peg)
-    or is_above_entry(@frame, @starts.size, @stops[@stops.size - 1].peg)
+    or is_on_edge(@frame, @starts.size, @stops[@stops.size - 1].peg, @starts.size)
 
 pub spec fn is_clear(frame: Frame, from: Peg, to: Peg) -> Bool {
   is_on_a_line(from, to) and (every peg in frame.side_pegs { not runs_through(from, to, peg) })
@@ -60,8 +80,15 @@ pub spec fn is_side_peg_for(frame: Frame, row: Int, peg: Peg) -> Bool {
   frame.side_pegs.has(peg) and if row % 2 == 0 { peg.x < 0 } else { peg.x > frame.width }
 }
 
-spec fn is_above_entry(frame: Frame, row: Int, peg: Peg) -> Bool {
-  peg.y == row_gap * row and peg.x == if row % 2 == 0 { 0 } else { frame.width }
+// Whether a point on the thread comes after one row, and before the given one.
+pub spec fn is_in_turn(starts: [Int], width: Int, row: Int, along: Int) -> Bool {
+  turn_start = if starts.get(row - 1) is some(start) { start + width } else { 0 }
+  along > turn_start and if starts.get(row) is some(start) { along < start } else { true }
+}
+
+// Whether a peg is on the edge where a row starts, and some lines below the knot.
+spec fn is_on_edge(frame: Frame, row: Int, peg: Peg, lines_down: Int) -> Bool {
+  peg.y == row_gap * lines_down and peg.x == if row % 2 == 0 { 0 } else { frame.width }
 }
 
 spec fn misses_edge_pegs(frame: Frame, from: Peg, to: Peg) -> Bool {
@@ -96,12 +123,18 @@ pub fn Winding.is_finished(self) -> Bool { @starts.size == @frame.row_count }
 
 pub fn Winding.holds(self, peg: Peg) -> Bool { @stops.any(stop => stop.peg == peg) }
 
+// The thread may go to the next row's first peg or one beside that, if it's free and in sight.
+pub spec fn Winding.allows(self, peg: Peg) -> Bool {
+  row = @starts.size
+  row < @frame.row_count
+    and (is_on_edge(@frame, row, peg, row + 1) or is_side_peg_for(@frame, row, peg))
+    and (every stop in @stops { stop.peg != peg })
+    and is_clear(@frame, @tip(), peg)
+}
+
 // Says why the thread can't go to a peg next, or returns none if it can.
 pub fn Winding.refusal(self, peg: Peg) -> Refusal? {
-  // It may go to the next row's first peg or a side peg on that side, if that's free and in sight.
-  spec is_in_turn = peg == @goal() or is_side_peg_for(@frame, @starts.size, peg)
-  claim (result is none)
-    == (not @is_finished() and is_in_turn and not @holds(peg) and is_clear(@frame, @tip(), peg))
+  claim (result is none) == @allows(peg)
 
   tip = @tip()
   if @is_finished() { return :finished }
@@ -114,7 +147,7 @@ pub fn Winding.refusal(self, peg: Peg) -> Refusal? {
 }
 
 pub fn Winding.reachable(self) -> List<Peg> {
-  claim every peg: Peg { result.has(peg) == (@refusal(peg) is none) }
+  claim every peg: Peg { result.has(peg) == @allows(peg) }
 
   @frame.pegs_for(@next_row()).filter(peg => @refusal(peg) is none)
 }
@@ -132,6 +165,8 @@ pub fn Winding.lead(edit self, peg: Peg) {
     (peg.x < 0 or peg.x > @frame.width) and @starts == old @starts
   }
 
+  claim if succeeds { is_one_move_on(old self, peg, self) }
+
   if @refusal(peg) is some(reason) { fail reason }
   along = @used() + (span(@tip(), peg) else panic("a crooked stretch was allowed"))
   row = @next_row()
@@ -140,4 +175,17 @@ pub fn Winding.lead(edit self, peg: Peg) {
     @stops.push(Stop { peg: @frame.exit(row), along: along + @frame.width })
     @starts.push(along)
   }
+}
+
+// A move adds one stop, or at a row's first peg, that stop and the whole row.
+pub spec fn is_one_move_on(was: Winding, peg: Peg, now: Winding) -> Bool {
+  stop = now.stops.get(was.stops.size) else return false
+  now.frame == was.frame
+    and was.stops.is_prefix_of(now.stops)
+    and stop.peg == peg
+    and if peg.x < 0 or peg.x > was.frame.width {
+      now.stops.size == was.stops.size + 1 and now.starts == was.starts
+    } else {
+      now.stops.size == was.stops.size + 2 and now.starts == was.starts + [stop.along]
+    }
 }
