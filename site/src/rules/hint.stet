@@ -28,11 +28,12 @@ pub fn Hint.find(game: Game) -> Hint? {
   :unwind_to(knot)
 }
 
-// A move after which every row can still start where the dyer's did.
+// A move after which every row to come can still start where the dyer's did. The wound rows only
+// have to be lined up, which a blank one may be wherever it started.
 fn winning_move(game: Game) -> Peg? {
   (winding, wanted) = (game.winding, game.puzzle.solution.starts)
   row = winding.next_row()
-  if winding.is_finished() or winding.starts != wanted[..row] { return none }
+  if winding.is_finished() or score.rows_lined_up(game) < row { return none }
   route = try routes.arriving_at(winding, wanted[row]).first_where(it => {
     next = led_along(copy winding, it)
     can_finish(game.puzzle, next, :left) and can_finish(game.puzzle, next, :right)

@@ -1,5 +1,9 @@
+import random
 import ./book
-import ./samples { at, played }
+import ./design { fewest_rows, grid_size }
+import ./dyer { Difficulty }
+import ./samples { at, drawn, played }
+import ./pattern { Pattern }
 
 test "a hint carries on from a detour that the dyer didn't take" {
   expect Hint.find(played([at(-4, 3)])) == :lead_to(at(0, 3))
@@ -15,13 +19,97 @@ test "hints finish every pattern in the book, even for a player who keeps strayi
   set_time_limit(120s)
   var game = Game(book.patterns[each(0..12)].puzzle())
   for turn in 0..300 {
-    match Hint.find(game) else break {
-      :lead_to(peg) => game.lead(peg)
-      :unwind_to(peg) => game = Game.replay(game.puzzle, game.moves_up_to(peg))
-    }
-
+    take_hint(edit game, Hint.find(game) else break)
     if turn % 3 == 0 and game.reachable().last() is some(peg) { game.lead(peg) }
   }
 
   expect score.percent(game) == 100
+}
+
+fn take_hint(edit game: Game, given: Hint) {
+  match given {
+    :lead_to(peg) => game.lead(peg)
+    :unwind_to(peg) => game = Game.replay(game.puzzle, game.moves_up_to(peg))
+  }
+}
+
+// Takes every hint, but now and then wanders off by itself. Only that may call for unwinding.
+fn expect_hints_to_finish(pattern: Pattern, seed: Int) {
+  var game = Game(pattern.puzzle()), rng = random.new(seed), strays_left = 4, has_strayed = false
+  while Hint.find(game) is some(given) {
+    expect has_strayed or given is :lead_to(_)
+    take_hint(edit game, given)
+    has_strayed = strays_left > 0 and rng.chance(0.2)
+    if not has_strayed { continue }
+    strays_left -= 1
+    for _ in 0..=rng.below(6) { game.lead(rng.choice(game.reachable()) else break) }
+  }
+
+  expect score.percent(game) == 100
+}
+
+type Rows = Int where fewest_rows <= it <= grid_size
+type Columns = Int where 1 <= it <= grid_size
+
+test "hints finish any drawn motif" (rows: Rows, columns: Columns, level: Difficulty, seed: u32) {
+  set_time_limit(120s)
+  expect_hints_to_finish(drawn(rows, columns, level, seed), seed)
+}
+
+// A motif that's one cell wide leaves only 3 units of thread to spare.
+test "hints finish the smallest, the narrowest and the largest drawings" {
+  set_time_limit(120s)
+  pattern = drawn(each(fewest_rows, grid_size), each(1, grid_size), each(Difficulty.all), 1)
+  expect_hints_to_finish(pattern, 1)
+}
+
+test "hints finish a link with blank edges, or with no dye at all" {
+  id = "knotty_{each(".-.-.", "...-.i.-...", "i-.-.-.")}_Blank"
+  expect_hints_to_finish(design.from_id(id) else panic("it was refused"), each(0..10))
+}
+
+// Tries every move, to see if a player who obeys the numbers on the pegs can still score 100%.
+fn can_win_by_the_numbers(game: Game) -> Bool {
+  if game.winding.is_finished() { return score.percent(game) == 100 }
+  row = game.winding.next_row()
+  game.slack() > 0 and game.reachable().any(peg => {
+    next = game.after([peg])
+    (next.winding.next_row() == row or next.drift(row) == 0) and can_win_by_the_numbers(next)
+  })
+}
+
+type FewRows = Int where fewest_rows <= it <= 5
+
+test "a hint leads on if the game can be won, and else unwinds the least that it can" (
+  rows: FewRows,
+  columns: Columns,
+  level: Difficulty,
+  seed: u32,
+) {
+  set_time_limit(120s)
+  var game = Game(drawn(rows, columns, level, seed).puzzle()), rng = random.new(seed)
+  for _ in 0..30 {
+    given = Hint.find(game) else break
+    var advised = copy game
+    take_hint(edit advised, given)
+    expect (given is :lead_to(_)) == can_win_by_the_numbers(game)
+    expect can_win_by_the_numbers(advised)
+    if game.moves.get(advised.moves.size) is some(undone) {
+      expect not can_win_by_the_numbers(advised.after([undone]))
+    }
+
+    if rng.chance(0.6) and rng.choice(game.reachable()) is some(peg) {
+      game.lead(peg)
+    } else {
+      game = advised
+    }
+  }
+}
+
+test "a hint doesn't unwind a blank row that's lined up, though the dyer's started elsewhere" {
+  // The dyer's turns are 9, 11 and 9. After 9 and 3, a last turn of 8 + 5 + 4 still scores 100%.
+  stripes = design.from_id("gentle_mmm-...-mmm_Stripes") else panic("it was refused")
+  game = Game.replay(stripes.puzzle(), [at(-4, 0), at(0, 3), at(9, 6)])
+  expect score.percent(game.after([at(-8, 6), at(-4, 9), at(0, 9)])) == 100
+  expect Hint.find(game) == :lead_to(at(-8, 6))
 }
