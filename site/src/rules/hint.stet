@@ -17,6 +17,12 @@ pub fn Hint.peg(self) -> Peg {
 
 // Returns none if the picture is already perfect.
 pub fn Hint.find(game: Game) -> Hint? {
+  claim (result is none) == (score.percent(game) == 100)
+
+  // A hint can always be taken: it marks a ringed peg, the knot, or a peg that was chosen earlier.
+  claim if result is some(:lead_to(peg)) { game.allows(peg) }
+  claim if result is some(:unwind_to(peg)) { peg == knot or game.moves.has(peg) }
+
   if score.percent(game) == 100 { return none }
   if winning_move(game) is some(peg) { return :lead_to(peg) }
   for kept in reverse 1..game.moves.size {
@@ -31,6 +37,8 @@ pub fn Hint.find(game: Game) -> Hint? {
 // A move after which every row to come can still start where the dyer's did. The wound rows only
 // have to be lined up, which a blank one may be wherever it started.
 fn winning_move(game: Game) -> Peg? {
+  claim if result is some(peg) { game.allows(peg) }
+
   (winding, wanted) = (game.winding, game.puzzle.solution.starts)
   row = winding.next_row()
   if winding.is_finished() or score.rows_lined_up(game) < row { return none }

@@ -1,6 +1,6 @@
 // Searches for ways into the next row. A route lists the pegs to lead the thread to, and ends
 // with the row's first peg.
-import ./peg { Peg, span }
+import ./peg { Peg, is_distance, span }
 import ./winding { Winding }
 
 // The winding after one more move, which has to be a legal one.
@@ -45,6 +45,10 @@ pub fn shortest(winding: Winding) -> List<Peg>? {
 
 // Every route that starts the next row when exactly `start` units of thread have been used.
 pub fn arriving_at(winding: Winding, start: Int) -> List<List<Peg>> {
+  claim every route in result {
+    route.first() is some(peg) and can_reach_by(winding, peg, start)
+  }
+
   goal = winding.goal()
   var routes = List<List<Peg>>()
   for peg in winding.reachable() {
@@ -58,6 +62,12 @@ pub fn arriving_at(winding: Winding, start: Int) -> List<List<Peg>> {
   }
 
   routes
+}
+
+spec fn can_reach_by(winding: Winding, peg: Peg, latest: Int) -> Bool {
+  winding.allows(peg) and every length: Int {
+    if is_distance(winding.tip(), peg, length) { winding.used() + length <= latest }
+  }
 }
 
 fn is_within(from: Peg, to: Peg, length: Int) -> Bool {
