@@ -15,12 +15,19 @@ pub type Game {
   claim @winding.used() <= @puzzle.thread.length()
 
 pub fn Game.new(take puzzle: Puzzle) -> Game {
+  claim identical(result.puzzle, puzzle) and result.moves.is_empty() and result.winding.used() == 0
+
   Game { winding: Winding(puzzle.solution.frame), puzzle, moves: [] }
 }
 
 // Winds a puzzle's thread round some pegs, as far as the first that the rules refuse.
 pub fn Game.replay(take puzzle: Puzzle, moves: [Peg]) -> Game {
   claim result.puzzle.thread == puzzle.thread
+  claim identical(result.puzzle, puzzle)
+
+  // No saved move is lost, unless it or one before it isn't allowed.
+  claim result.moves.is_prefix_of(moves)
+  claim if moves.get(result.moves.size) is some(peg) { not result.allows(peg) }
 
   Game(puzzle).after(moves)
 }
@@ -63,6 +70,7 @@ pub fn Game.lead(edit self, peg: Peg) {
   // Winding never changes the order or the lengths of the bands.
   claim identical(@puzzle, old @puzzle)
   claim fails == (old @refusal(peg) is not none)
+  claim succeeds == (old self).allows(peg)
   claim if fails { identical(self, old self) } else { @moves == old @moves + [peg] }
   claim if succeeds { is_one_move_on(old @winding, peg, @winding) }
 
@@ -74,9 +82,14 @@ pub fn Game.lead(edit self, peg: Peg) {
 // This game as it would be after more moves, as far as the first that the rules refuse.
 pub fn Game.after(self, moves: [Peg]) -> Game {
   claim identical(result.puzzle, @puzzle)
+  spec made = result.moves.size - @moves.size
+  claim 0 <= made <= moves.size and result.moves == @moves + moves[..made]
+  claim if moves.get(made) is some(peg) { not result.allows(peg) }
 
   var game = self
-  for peg in moves {
+  for at, peg in moves {
+    invariant game.moves == @moves + moves[..at]
+
     game.lead(peg) catch _ { break }
   }
 

@@ -1,3 +1,6 @@
+import random
+import ./book
+import ./direction { Direction }
 import ./samples { at, played }
 
 test "slack counts down as thread is taken up" {
@@ -35,4 +38,38 @@ test "saved moves can be anything, and never cause a panic" (moves: List<Peg>) {
 
 test "a peg that is far off the frame is refused before it is measured" {
   expect played([]).refusal(at(Int.min_value(), 0)) == :out_of_turn
+}
+
+// Every state of a game in which pegs are chosen at random, until there's none to choose.
+fn wander(seed: Int) -> List<Game> {
+  var rng = random.new(seed)
+  var game = Game(book.patterns[rng.below(book.patterns.size)].puzzle())
+  var states: List<Game> = [game]
+  while rng.choice(game.reachable()) is some(peg) {
+    goal = game.winding.goal()
+    game.lead(if rng.chance(0.5) and game.reachable().has(goal) { goal } else { peg })
+    states.push(copy game)
+  }
+
+  states
+}
+
+test "the saved moves bring back the very same game" (seed: u32) {
+  for game in wander(seed) { expect Game.replay(game.puzzle, game.moves) == game }
+}
+
+test "unwinding to a peg brings back the game as it was when the thread reached it" (seed: u32) {
+  states = wander(seed)
+  game = states[states.size - 1]
+  for stop in game.winding.stops {
+    unwound = Game.replay(game.puzzle, game.moves_up_to(stop.peg))
+    expect states.first_where(it => it.winding.holds(stop.peg)) == unwound
+  }
+}
+
+test "each ringed peg has a direction of its own, so the keys can make any move" (seed: u32) {
+  for game in wander(seed) {
+    directions = game.reachable().filter_map(peg => Direction.between(game.winding.tip(), peg))
+    expect Set.of(directions).size == game.reachable().size
+  }
 }

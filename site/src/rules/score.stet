@@ -36,11 +36,17 @@ fn matches_in(game: Game, row: Int) -> Int {
 }
 
 pub fn is_lined_up(game: Game, row: Int) -> Bool {
+  claim result == (0 <= row < game.winding.starts.size and shows_motif(game, row))
+
   0 <= row < game.winding.starts.size and matches_in(game, row) == game.winding.frame.width
 }
 
 pub fn rows_lined_up(game: Game) -> Int {
-  List.filled_by(game.winding.starts.size, row => row).count(row => is_lined_up(game, row))
+  claim result == range_list(0, game.winding.starts.size).count(row => shows_motif(game, row))
+
+  rows = List.filled_by(game.winding.starts.size, row => Int(row))
+  prove rows == range_list(0, game.winding.starts.size)
+  rows.count(row => is_lined_up(game, row))
 }
 
 // The share of the whole picture that has the right color. It's rounded down, so that a picture
