@@ -55,6 +55,9 @@ pub fn from_id(id: Str) -> Pattern? {
     pattern.motif.rows.size <= grid_size and pattern.motif.column_count <= grid_size
   }
 
+  // Work is saved under the pattern's id, and Copy link passes that on.
+  claim if result is some(pattern) { pattern.id == id }
+
   (level, some(rest)) = id.cut('_') else return none
   (letters, some(name)) = rest.cut('_') else return none
   motif = try Motif.parse(letters.replace("-", " "))

@@ -31,3 +31,37 @@ test "a line joins its ends, and has no gaps" (from: Cell, to: Cell) {
     expect (line[i].column - line[i - 1].column).abs() <= 1
   }
 }
+
+test "a link gives back just what was painted, less the blank margins" (
+  dabs: List<(Cell, Dye, Bool)>,
+  difficulty: Difficulty,
+) {
+  var design = Design(), model = Map<(Int, Int), Dye>()
+  for (cell, dye, is_mirrored) in dabs {
+    design.paint(cell, dye, is_mirrored)
+    model[(cell.row, cell.column)] = dye
+    if is_mirrored { model[(cell.row, 12 - cell.column)] = dye }
+  }
+
+  model.retain((_, dye) => dye != :undyed)
+  rows = model.keys().map(place => place.0).sorted()
+  columns = model.keys().map(place => place.1).sorted()
+  made = design.to_pattern("Dabs", difficulty)
+  expect (made is none) == (rows.is_empty() or rows[rows.size - 1] - rows[0] < 2)
+
+  opened = from_id(made?.id else return) else panic("its link was refused")
+  expect opened.difficulty == difficulty
+  expect opened.motif.rows.size == rows[rows.size - 1] - rows[0] + 1
+  expect opened.motif.column_count == columns[columns.size - 1] - columns[0] + 1
+  for row, cells in opened.motif.rows {
+    for column, dye in cells {
+      expect dye == (model.get((rows[0] + row, columns[0] + column)) else :undyed)
+    }
+  }
+}
+
+test "a name of up to 24 characters is kept, and has no part in the puzzle" {
+  name = each("n".repeat(24), "織".repeat(24), "_", "i-i-i")
+  (plain, named) = (from_id("gentle_i-m-i_A"), from_id("gentle_i-m-i_{name}"))
+  expect named?.name == name and named?.puzzle() == plain?.puzzle()
+}

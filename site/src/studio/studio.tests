@@ -1,5 +1,5 @@
 import test_tabs { BrowserTab, css, open_tab }
-import ../steps { row_heads }
+import ../steps { figures, row_heads }
 
 with test_tabs
 
@@ -44,4 +44,27 @@ test "a quick stroke has no gaps, can be let go outside the grid, and is undone 
   expect painted(tab, "madder") == "M0 0h12v3h-12z"
   tab.click("Undo stroke")
   expect painted(tab, "madder") == "" and tab.is_disabled("Undo stroke")
+}
+
+test "a friend can follow hints through a motif with a blank row, whatever signs its name has" {
+  set_time_limit(240s)
+  name = "#1 a+b=100%25 /_🧵"
+  tab = open_tab("/")
+  tab.click("Dye your own")
+  for key in "left space down down right space".words() { tab.press_in(css("#grid"), key) }
+  tab.type("Name", name)
+  tab.click("Dye the thread")
+  tab.click("Copy link")
+
+  friend = open_tab("/?{(tab.copied() else "").cut('?').1 else ""}", browser: "phone")
+  for _ in 0..15 {
+    if friend.is_disabled("Hint") { break }
+    friend.click("Hint")
+    friend.click(css(".peg:has(.beacon)"))
+  }
+
+  expect figures(friend) == "3 of 3, 100%"
+  friend.click("Weave the cloth")
+  expect friend.texts(css(".shelf strong"))[12..] == [name]
+  expect friend.texts(css(".shelf small"))[12..] == ["Woven, 100%"]
 }
