@@ -13,3 +13,9 @@ test "a thread that has run short is pointed out" {
   game = played([at(-4, 0), at(-8, 0), at(-4, 3), at(0, 3), at(13, 3), at(9, 6), at(-4, 9)])
   expect progress(game).starts_with("There isn't enough thread left to cross row 3.")
 }
+
+test "only a cloth of 100% is called flawless" {
+  for percent in 0..=100 {
+    expect verdict(percent).contains("flawless") == (percent == 100)
+  }
+}
