@@ -44,9 +44,12 @@ pub fn is_lined_up(game: Game, row: Int) -> Bool {
 pub fn rows_lined_up(game: Game) -> Int {
   claim result == range_list(0, game.winding.starts.size).count(row => shows_motif(game, row))
 
-  rows = List.filled_by(game.winding.starts.size, row => Int(row))
-  prove rows == range_list(0, game.winding.starts.size)
-  rows.count(row => is_lined_up(game, row))
+  var count = 0
+  for row in 0..game.winding.starts.size {
+    if is_lined_up(game, row) { count += 1 }
+  }
+
+  count
 }
 
 // The share of the whole picture that has the right color. It's rounded down, so that a picture

@@ -31,6 +31,7 @@ pub fn follow_the_dyer(puzzle: Puzzle) -> Game {
   game
 }
 
+// One winding is the other as far as it goes, and has every row that the other had by then.
 spec fn is_start_of(part: Winding, whole: Winding) -> Bool {
   part.frame == whole.frame
     and part.stops.is_prefix_of(whole.stops)
@@ -38,6 +39,7 @@ spec fn is_start_of(part: Winding, whole: Winding) -> Bool {
     and (part.is_finished() or part.used() < (whole.starts.get(part.starts.size) else 0))
 }
 
+// The next stop is free and in sight, and is either a side peg or the start of the next row.
 proof fn where_the_dyer_went(part: Winding, whole: Winding) {
   require is_start_of(part, whole) and whole.is_finished() and not part.is_finished()
 
@@ -64,6 +66,7 @@ proof fn where_the_dyer_went(part: Winding, whole: Winding) {
   }
 }
 
+// The thread was long enough for the dyer, so it doesn't run out on the same way round.
 proof fn next_move_is_allowed(game: Game) {
   require is_start_of(game.winding, game.puzzle.solution) and not game.winding.is_finished()
   claim game.puzzle.solution.stops.get(game.winding.stops.size) is some(next)
@@ -72,6 +75,7 @@ proof fn next_move_is_allowed(game: Game) {
   where_the_dyer_went(game.winding, game.puzzle.solution)
 }
 
+// Two pegs have just one distance, so the same move uses the same length of thread.
 proof fn stays_on_course(was: Winding, now: Winding, whole: Winding) {
   require is_start_of(was, whole) and whole.is_finished() and not was.is_finished()
   require whole.stops.get(was.stops.size) is some(next) and is_one_move_on(was, next.peg, now)
