@@ -68,3 +68,13 @@ test "a friend can follow hints through a motif with a blank row, whatever signs
   expect friend.texts(css(".shelf strong"))[12..] == [name]
   expect friend.texts(css(".shelf small"))[12..] == ["Woven, 100%"]
 }
+
+test "a painting is still there after a reload" {
+  set_time_limit(120s)
+  tab = open_tab("/")
+  tab.click("Dye your own")
+  tab.press_in(css("#grid"), "space")
+  tab.reload()
+  tab.click("Dye your own")
+  expect painted(tab, "indigo") == "M18 18h3v3h-3z"
+}
