@@ -78,3 +78,34 @@ test "a painting is still there after a reload" {
   tab.click("Dye your own")
   expect painted(tab, "indigo") == "M18 18h3v3h-3z"
 }
+
+type Edit = dab | next_cell | madder | undyed | clear | undo | rename
+
+fn make(tab: BrowserTab, change: Edit) {
+  match change {
+    :dab => tab.press_in(css("#grid"), "space")
+    :next_cell => for key in ["left", "down", "space"] { tab.press_in(css("#grid"), key) }
+    :madder => tab.click("Madder")
+    :undyed => tab.click("Undyed")
+    :clear => tab.click("Clear")
+    :undo => if tab.is_enabled("Undo stroke") { tab.click("Undo stroke") }
+    :rename => tab.type("Name", if tab.value("Name") == "" { "Té" } else { "" })
+  }
+}
+
+fn work(tab: BrowserTab) -> (List<Text?>, Text) {
+  (Dye.all.map(dye => painted(tab, dye.name)), tab.value("Name"))
+}
+
+test "whatever was done in the studio, the next visit finds it as it was left" (edits: [Edit; 6]) {
+  set_time_limit(240s)
+  tab = open_tab("/")
+  tab.click("Dye your own")
+  for change in edits { make(tab, change) }
+  left = work(tab)
+  tab.close()
+
+  next_visit = open_tab("/")
+  next_visit.click("Dye your own")
+  expect work(next_visit) == left
+}
