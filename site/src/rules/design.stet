@@ -1,5 +1,6 @@
 // People can design patterns of their own. Such a pattern's id holds all of it, as in
 // "gentle_.i.-imi-.i._Spark", so a link is enough to give a friend the same puzzle.
+import json { Json }
 import ./dyer { Difficulty }
 import ./motif { Motif }
 import ./pattern { Pattern }
@@ -23,6 +24,9 @@ pub fn Cell.line_to(self, end: Cell) -> List<Cell> {
 }
 
 pub type Design { rows: List<List<Dye>> }
+  where rows.size == grid_size and rows.all(row => row.size == grid_size)
+
+pub Design is Json
 
 pub fn Design.new() -> Design {
   Design { rows: List.filled(grid_size, List.filled(grid_size, Dye.undyed)) }

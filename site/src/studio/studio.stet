@@ -10,9 +10,8 @@ import ./grid { Grid }
 pub view Studio(edit is_open: Bool) {
   var dye = Dye.indigo
   var is_mirrored = true
-  var name = ""
   var difficulty = Difficulty.steady
-  live pattern = draft.drawing.to_pattern(@name, @difficulty)
+  live pattern = draft.drawing.to_pattern(draft.name, @difficulty)
 
   fn dye_thread() {
     play.open(@pattern else return)
@@ -43,7 +42,13 @@ pub view Studio(edit is_open: Bool) {
         </div>
         <label><input type="checkbox" role="switch" checked={edit @is_mirrored}/>"Mirror"</label>
         <label>
-          "Name" <input maxlength={longest_name} placeholder="My motif" value={edit @name}/>
+          "Name"
+          <input
+            maxlength={longest_name}
+            placeholder="My motif"
+            value={draft.name}
+            on.input={draft.rename(value)}
+          />
         </label>
         <label>
           "Detours"

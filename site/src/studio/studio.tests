@@ -109,3 +109,26 @@ test "whatever was done in the studio, the next visit finds it as it was left" (
   next_visit.click("Dye your own")
   expect work(next_visit) == left
 }
+
+test "two tabs paint one motif, and neither can undo the other's strokes" {
+  set_time_limit(120s)
+  (first, second) = (open_tab("/"), open_tab("/"))
+  first.click("Dye your own")
+  second.click("Dye your own")
+  first.press_in(css("#grid"), "space")
+  for key in ["down", "space"] { second.press_in(css("#grid"), key) }
+  expect painted(first, "indigo") == "M18 18h3v3h-3zM18 21h3v3h-3z"
+  expect first.is_disabled("Undo stroke")
+  second.click("Undo stroke")
+  expect painted(first, "indigo") == "M18 18h3v3h-3z" and second.is_disabled("Undo stroke")
+}
+
+test "painting goes on when the saved grid is damaged, and nothing can be saved" {
+  set_time_limit(120s)
+  tab = open_tab("/")
+  tab.store(:local, "draft", `{"rows":[["madder"]]}`)
+  tab.set_storage_full(true)
+  tab.click("Dye your own")
+  for key in ["space", "down", "space"] { tab.press_in(css("#grid"), key) }
+  expect painted(tab, "indigo") == "M18 18h3v3h-3zM18 21h3v3h-3z" and painted(tab, "madder") == ""
+}
