@@ -1,3 +1,4 @@
+import random
 import test_tabs { BrowserTab, css, open_tab }
 import ../steps { figures, row_heads }
 
@@ -97,11 +98,12 @@ fn work(tab: BrowserTab) -> (List<Text?>, Text) {
   (Dye.all.map(dye => painted(tab, dye.name)), tab.value("Name"))
 }
 
-test "whatever was done in the studio, the next visit finds it as it was left" (edits: [Edit; 6]) {
+test "whatever was done in the studio, the next visit finds it as it was left" {
   set_time_limit(240s)
   tab = open_tab("/")
   tab.click("Dye your own")
-  for change in edits { make(tab, change) }
+  var rng = random.new(each(0..12))
+  for _ in 0..10 { make(tab, Edit.all[rng.below(Edit.all.size)]) }
   left = work(tab)
   tab.close()
 
