@@ -58,3 +58,14 @@ test "a published link opens the same puzzle as ever, with the winding that was 
   tab.store(:local, "windings", `{"gentle_.i.-imi-.i._Spark":[{"x":-4,"y":0},{"x":-8,"y":0}]}`)
   expect cord(tab) == "M0 0L-4 0M-4 0L-8 0"
 }
+
+test "a fresh start can still be undone after another tab has wound another pattern" {
+  set_time_limit(120s)
+  (first, second) = (open_tab("/"), open_tab("/?pattern=fish"))
+  wind(first, eye_moves[..5])
+  first.click("Start over")
+  wind(second, [(0, 3)])
+  expect first.is_enabled("Undo")
+  first.click("Undo")
+  expect figures(first) == "2 of 5, 40%"
+}
