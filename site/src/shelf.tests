@@ -1,4 +1,4 @@
-import test_tabs { css, open_tab }
+import test_tabs { BrowserTab, css, open_tab }
 import ./steps { cord, eye_moves, figures, row_heads, wind }
 
 with test_tabs
@@ -68,4 +68,30 @@ test "a fresh start can still be undone after another tab has wound another patt
   expect first.is_enabled("Undo")
   first.click("Undo")
   expect figures(first) == "2 of 5, 40%"
+}
+
+// All that a tab shows of its own game, which leaves out the book.
+fn game_shown(tab: BrowserTab) -> (List<Text>, Text, List<Text>) {
+  (tab.texts(css("main")), cord(tab), tab.texts(css(".tools button:disabled")))
+}
+
+test "nothing that's done to other patterns in another tab disturbs a game" {
+  set_time_limit(240s)
+  (first, second) = (open_tab("/?pattern=eye"), open_tab("/?pattern=fish"))
+
+  // These leave steps to undo and redo, a hint, and a woven cloth.
+  keys = each("a c d control+z", "a c h", "a c d x a a x e d z z x e enter")
+  for key in keys.words() { first.press(key) }
+  before = game_shown(first)
+
+  for key in "x control+z h x x x x x x x enter".words() {
+    second.press(key)
+    expect game_shown(first) == before
+  }
+
+  expect second.count(css(".cloth")) == 1
+  second.click("Dye your own")
+  for key in "space down down space".words() { second.press_in(css("#grid"), key) }
+  second.click("Dye the thread")
+  expect game_shown(first) == before
 }
