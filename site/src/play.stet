@@ -18,9 +18,12 @@ import ./sound
 
 // The moves are saved under each pattern's id.
 live windings =
-  storage.slot("windings", Map<Text, List<Peg>>(), on.outside_change: forget_session())
+  storage.slot("windings", Map<Text, List<Peg>>(), on.outside_change: follow_other_tab())
 
 pub var history = undo.History<List<Peg>>.new()
+
+// The moves as this tab left them, by which it tells whether another has changed them.
+var last_shown = List<Peg>()
 
 // This is the peg that has the pointer or the focus.
 var pointed_at: Peg? = none
@@ -56,9 +59,15 @@ task follow_pattern {
   forget_session()
 }
 
+// Every pattern's moves are in one slot, so a change there may have nothing to do with this game.
+fn follow_other_tab() {
+  if @game.moves != @last_shown { forget_session() }
+}
+
 // Drops whatever belonged to the winding that was on the frame before.
 fn forget_session() {
   @history.clear()
+  @last_shown = @game.moves
   return_to_frame()
 }
 
@@ -124,5 +133,6 @@ fn change_to(take wound: List<Peg>) {
 fn show(take wound: List<Peg>) {
   id = @pattern.id
   @windings.change(it => it[id] = copy wound)
+  @last_shown = wound
   return_to_frame()
 }

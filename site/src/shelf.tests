@@ -72,7 +72,8 @@ test "a fresh start can still be undone after another tab has wound another patt
 
 // All that a tab shows of its own game, which leaves out the book.
 fn game_shown(tab: BrowserTab) -> (List<Text>, Text, List<Text>) {
-  (tab.texts(css("main")), cord(tab), tab.texts(css(".tools button:disabled")))
+  drawn = if tab.count(css(".cloth")) == 1 { "a cloth" } else { cord(tab) }
+  (tab.texts(css("main")), drawn, tab.texts(css(".tools button:disabled")))
 }
 
 test "nothing that's done to other patterns in another tab disturbs a game" {
