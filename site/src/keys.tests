@@ -1,5 +1,5 @@
-import test_tabs { open_tab }
-import ./steps { caption, figures, row_heads }
+import test_tabs { css, open_tab }
+import ./steps { caption, cord, figures, row_heads }
 
 with test_tabs
 
@@ -34,4 +34,20 @@ test "keys don't move the thread while the help is open" {
   tab.press("a")
   tab.click("Got it")
   expect row_heads(tab) == "9 11 15 9 13"
+}
+
+test "a hint to unwind can be taken with the keys, when there's nothing to undo" {
+  set_time_limit(120s)
+  (tab, marked) = (open_tab("/"), css(".peg:has(.beacon)"))
+  for key in "a c d w".words() { tab.press(key) }
+  tab.reload()
+  tab.press("h")
+  expect caption(tab).ends_with("Choose the flashing peg to unwind to it.")
+  for _ in 0..15 {
+    if not tab.is_focused(marked) { tab.press("tab") }
+  }
+
+  expect tab.is_focused(marked)
+  tab.press("enter")
+  expect cord(tab) == "M0 0L-4 0M-4 0L0 3M27 3L31 3"
 }
