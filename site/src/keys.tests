@@ -1,5 +1,5 @@
 import test_tabs { css, open_tab }
-import ./steps { caption, cord, figures, row_heads }
+import ./steps { caption, cord, eye_moves, figures, row_heads, wind }
 
 with test_tabs
 
@@ -50,4 +50,20 @@ test "a hint to unwind can be taken with the keys, when there's nothing to undo"
   expect tab.is_focused(marked)
   tab.press("enter")
   expect cord(tab) == "M0 0L-4 0M-4 0L0 3M27 3L31 3"
+}
+
+test "the keys can unwind a saved winding to every peg that a click can" {
+  set_time_limit(120s)
+  (by_keys, by_mouse) = (open_tab("/"), open_tab("/", browser: "another"))
+  wind(by_mouse, eye_moves)
+  wind(by_keys, eye_moves)
+  by_keys.reload()
+  for place in eye_moves[..12].reversed() + [(0, 0), (0, 0)] {
+    wind(by_mouse, [place])
+    by_keys.press("backspace")
+    expect cord(by_keys) == cord(by_mouse) and figures(by_keys) == figures(by_mouse)
+  }
+
+  by_keys.press("control+z")
+  expect cord(by_keys) == "M0 0L-4 0"
 }
