@@ -3,7 +3,7 @@ import widgets/shortcuts { Command }
 import ./play
 import ./rules/direction { Direction }
 
-pub type Deed = go(Direction) | undo | redo | hint
+pub type Deed = go(Direction) | unwind | undo | redo | hint
 
 pub const commands: List<Command<Deed>> = [
   steer(:up_left, "q"),
@@ -14,6 +14,7 @@ pub const commands: List<Command<Deed>> = [
   steer(:down_left, "z"),
   steer(:down, "x"),
   steer(:down_right, "c"),
+  Command { id: Deed.unwind, label: "Unwind one peg", keys: "backspace" },
   Command { id: Deed.undo, label: "Undo", keys: "mod+z" },
   Command { id: Deed.redo, label: "Redo", keys: "mod+shift+z" },
   Command { id: Deed.hint, label: "Hint", keys: "h" },
@@ -28,6 +29,7 @@ var listener = shortcuts.Listener()
 pub fn press(event: KeyEvent) {
   match @listener.press(event, commands) else return {
     :go(direction) => go(direction)
+    :unwind => play.unwind_last_move()
     :undo => play.step_back()
     :redo => play.step_forward()
     :hint => play.ask_for_hint()

@@ -94,6 +94,10 @@ pub fn lead(peg: Peg) {
   change_to(@game.moves + [peg])
 }
 
+pub fn unwind_last_move() {
+  if not @game.moves.is_empty() { change_to(@game.moves[..@game.moves.size - 1]) }
+}
+
 pub fn start_over() { change_to([]) }
 
 pub fn step_back() {

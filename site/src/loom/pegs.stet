@@ -24,6 +24,7 @@ pub view Pegs() {
 view PegButton(peg: Peg, row: Int? = none) {
   live is_reachable = play.reachable.has(peg)
   live is_held = play.game.winding.holds(peg)
+  live is_hinted = play.advice?.peg() == peg
 
   <g
     class="peg"
@@ -32,7 +33,7 @@ view PegButton(peg: Peg, row: Int? = none) {
     class.tip={peg == play.game.winding.tip()}
     transform="translate({peg.x} {peg.y})"
     role="button"
-    tabindex={if @is_reachable { 0 } else { -1 }}
+    tabindex={if @is_reachable or @is_hinted { 0 } else { -1 }}
     aria-label={
       if @is_reachable {
         words.move(play.game, peg)
@@ -54,7 +55,7 @@ view PegButton(peg: Peg, row: Int? = none) {
   >
     <rect class="target" x="-2" y="-1.5" width="4" height="3"/>
     <circle class="halo" r={if row is none { 1.1 } else { 1.5 }}/>
-    if play.advice?.peg() == peg { <circle class="beacon" r="1.7"/> }
+    if @is_hinted { <circle class="beacon" r="1.7"/> }
     if row is some(number) {
       <RowHead row={number}/>
     } else {
