@@ -1,5 +1,5 @@
 import test_tabs { BrowserTab, css, open_tab, wait }
-import ../steps { figures }
+import ../steps { cord, figures }
 
 with test_tabs
 
@@ -18,4 +18,20 @@ test "on a phone, a hint to unwind into the last turn shows its peg" {
   expect tab.attribute(marked, "transform") == "translate(31 3)" and is_in_view(tab, marked)
   tab.click(marked)
   expect figures(tab) == "1 of 5, 20%"
+}
+
+test "on a phone, every hint is in view, for a player who cuts each turn short" {
+  set_time_limit(240s)
+  (tab, marked, gold) = (open_tab("/"), css(".peg:has(.beacon)"), css(".reachable:has(.next)"))
+  tab.resize(360, 740)
+  var strayed_from = Set<Text>()
+  for _ in 0..40 {
+    if tab.is_disabled("Hint") { break }
+    tab.press("h")
+    expect is_in_view(tab, marked)
+    tab.click(marked)
+    if tab.count(gold) == 1 and strayed_from.add(cord(tab)) { tab.press_in(gold, "enter") }
+  }
+
+  expect figures(tab) == "5 of 5, 100%"
 }
