@@ -1,7 +1,7 @@
 // The frame, with its pegs and its thread.
 import ../play
 import ../preferences
-import ../rules/frame { starting_side }
+import ../rules/frame { Side, starting_side }
 import ../words
 import ./board { Board }
 import ./cords { Cords }
@@ -34,7 +34,7 @@ pub view Loom() {
 
 view PegFrame() {
   live board = Board.around(play.frame)
-  live side = starting_side(min(play.game.winding.next_row(), play.frame.row_count - 1))
+  live side = side_to_show()
 
   // A drag mustn't carry over from one frame to the next.
   task let_go {
@@ -65,4 +65,14 @@ view PegFrame() {
       <Pegs/>
     </svg>
   </div>
+}
+
+// A phone has room for one side. That's the one being wound, unless a hint points to the other.
+fn side_to_show() -> Side {
+  if play.advice?.peg() is some(peg) {
+    if peg.x < 0 { return :left }
+    if peg.x > play.frame.width { return :right }
+  }
+
+  starting_side(min(play.game.winding.next_row(), play.frame.row_count - 1))
 }
