@@ -35,3 +35,14 @@ test "on a phone, every hint is in view, for a player who cuts each turn short" 
 
   expect figures(tab) == "5 of 5, 100%"
 }
+
+// A finger on the frame drags the thread, so it can only scroll the page from above or below that.
+fn leaves_room_to_scroll(tab: BrowserTab, width: Int, height: Int) -> Bool {
+  tab.resize(width, height)
+  tab.bounding_box(css("#frame")).height <= F64(height - 60)
+}
+
+test "the Star leaves room to scroll on a phone that's held sideways" {
+  set_time_limit(120s)
+  expect leaves_room_to_scroll(open_tab("/?pattern=star"), 740, 360)
+}
