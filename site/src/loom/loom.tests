@@ -46,3 +46,19 @@ test "the Star leaves room to scroll on a phone that's held sideways" {
   set_time_limit(120s)
   expect leaves_room_to_scroll(open_tab("/?pattern=star"), 740, 360)
 }
+
+test "a frame of any shape fits a screen of any shape, with the ringed pegs in view" {
+  set_time_limit(240s)
+  letters = List.filled(each(3, 13), "i".repeat(each(1, 13))).join("-")
+  tab = open_tab("/?pattern=knotty_{letters}_Block")
+  for _ in ["left", "right"] {
+    for (width, height) in [(360, 740), (568, 320), (740, 360), (820, 1180), (932, 430)] {
+      expect leaves_room_to_scroll(tab, width, height)
+      for n in 1..=tab.count(css(".reachable")) {
+        expect is_in_view(tab, css(".peg:nth-child({n} of .reachable)"))
+      }
+    }
+
+    tab.press("x")
+  }
+}
