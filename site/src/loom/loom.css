@@ -1,11 +1,17 @@
 .loom {
+  container-type: inline-size;
   display: grid;
-  place-items: center;
+  grid-template-columns: 100%;
+  align-items: center;
   overflow: clip;
 }
 
+/* A finger on the frame can't scroll the page, so the frame is never as tall as the screen. */
 #frame {
-  width: 100%;
+  --widest: 100cqw;
+  width: min(var(--widest), (100svh - 4rem) * var(--aspect));
+  max-width: none;
+  margin-inline: auto;
   touch-action: none;
   user-select: none;
   text-rendering: geometricPrecision;
@@ -13,18 +19,15 @@
 
 @media (width >= 56rem) {
   .loom { container-type: size }
-  #frame { width: min(100cqw, 100cqh * var(--aspect)) }
+  #frame { --widest: min(100cqw, 100cqh * var(--aspect)) }
 }
 
-/* A phone shows the picture and just the side that's being wound, so that the pegs are larger. */
+/* A phone shows the picture and just one side of it, so that the pegs are larger. */
 @media (width < 36rem) {
-  .loom { grid-template-columns: 100%; justify-items: start }
-
   #frame {
-    width: calc(100% / (1 - var(--side-share)));
-    max-width: none;
+    --widest: calc(100cqw / (1 - var(--side-share)));
     transition: translate 0.45s ease-in-out;
   }
 
-  #frame.at-right { translate: calc(-100% * var(--side-share)) }
+  #frame.at-right { translate: min(0px, 100cqw - 100%) }
 }
