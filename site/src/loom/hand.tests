@@ -35,3 +35,14 @@ test "a finger drags the thread, and a second one on the picture doesn't disturb
   tab.finger_up()
   expect row_heads(tab) == "✓ 11 15 9 13"
 }
+
+test "a thread that's let go just past the peg it caught on doesn't jump to the next" {
+  set_time_limit(120s)
+  (tab, board) = (open_tab("/"), css("#frame"))
+  wind(tab, [(0, 3)])
+  tab.point_at(board, 27.0, 3.0)
+  tab.pointer_down()
+  for y in [3.0, 4.2] { tab.point_at(board, 31.0, y) }
+  tab.pointer_up()
+  expect cord(tab) == "M0 0L0 3M27 3L31 3"
+}
