@@ -46,3 +46,17 @@ test "a thread that's let go just past the peg it caught on doesn't jump to the 
   tab.pointer_up()
   expect cord(tab) == "M0 0L0 3M27 3L31 3"
 }
+
+test "a thread that's let go between two pegs ends on the nearer, wherever it came from" {
+  set_time_limit(240s)
+  (tab, board) = (open_tab("/"), css("#frame"))
+  (from_x, from_y) = each((27, 3), (31, 3))
+  wind(tab, [(0, 3), (from_x, from_y)])
+  for (y, nearest) in [(1.3, 0), (1.7, 3), (4.3, 3), (4.7, 6)] {
+    tab.point_at(board, F64(from_x), F64(from_y))
+    tab.pointer_down()
+    tab.point_at(board, 31.0, y)
+    tab.pointer_up()
+    expect tab.attribute(css(".tip"), "transform") == "translate(31 {nearest})"
+  }
+}
