@@ -28,6 +28,6 @@ pub fn Board.locate(self, event: PointerEvent) -> Point {
 
 pub fn Point.distance(self, other: Point) -> F64 { (@x - other.x).hypot(@y - other.y) }
 
-pub fn Point.is_near(self, peg: Peg, radius: F64) -> Bool {
-  @distance(Point { x: F64(peg.x), y: F64(peg.y) }) < radius
+pub fn Point.distance_to(self, peg: Peg) -> F64 {
+  @distance(Point { x: F64(peg.x), y: F64(peg.y) })
 }

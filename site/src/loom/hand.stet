@@ -38,7 +38,7 @@ pub fn move(point: Point, event: PointerEvent) {
   @position = point
   if peg_near(point, catch_radius) is some(peg) {
     play.lead(peg)
-  } else if previous_peg() is some(peg) and point.is_near(peg, catch_radius) {
+  } else if previous_peg() is some(peg) and point.distance_to(peg) < catch_radius {
     play.choose(peg)
   } else {
     play.point_at(peg_near(point, drop_radius))
@@ -62,8 +62,10 @@ pub fn click(peg: Peg, event: PointerEvent) {
   if not @was_dragged or event.click_count == 0 { play.choose(peg) }
 }
 
+// The nearest of all the pegs, if it's close enough and the thread can go to it.
 fn peg_near(point: Point, radius: F64) -> Peg? {
-  play.reachable.first_where(peg => point.is_near(peg, radius))
+  nearest = try play.frame.pegs().min_by(peg => point.distance_to(peg))
+  if point.distance_to(nearest) < radius and play.reachable.has(nearest) { nearest } else { none }
 }
 
 fn previous_peg() -> Peg? {

@@ -35,6 +35,12 @@ pub fn Frame.is_beside(self, row: Int, peg: Peg) -> Bool {
   if starting_side(row) == :left { peg.x < 0 } else { peg.x > @width }
 }
 
+pub fn Frame.pegs(self) -> List<Peg> {
+  entries = List.filled_by(@row_count, row => @entry(row))
+  exits = List.filled_by(@row_count, row => @exit(row))
+  [knot] + entries + exits + @side_pegs
+}
+
 // The pegs that the thread may visit on its way into a row.
 pub fn Frame.pegs_for(self, row: Int) -> List<Peg> {
   [@entry(row)] + @side_pegs.filter(peg => @is_beside(row, peg))
