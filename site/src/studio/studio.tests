@@ -134,3 +134,12 @@ test "painting goes on when the saved grid is damaged, and nothing can be saved"
   for key in ["space", "down", "space"] { tab.press_in(css("#grid"), key) }
   expect painted(tab, "indigo") == "M18 18h3v3h-3zM18 21h3v3h-3z" and painted(tab, "madder") == ""
 }
+
+test "a second finger on the grid doesn't draw a line to the first" {
+  set_time_limit(120s)
+  (tab, grid) = (open_tab("/"), css("#grid"))
+  for control in ["Dye your own", "Mirror"] { tab.click(control) }
+  tab.finger_down(grid, 1.0, 1.0)
+  tab.finger_down(grid, 37.0, 37.0, finger: 2)
+  expect painted(tab, "indigo") == "M0 0h3v3h-3z"
+}
