@@ -39,3 +39,10 @@ pub fn drawn_bands(tab: BrowserTab, selector: Str) -> List<Text> {
 
   found
 }
+
+// Touches a point with a second finger, slides it a little and lifts it.
+pub fn brush(tab: BrowserTab, target: Str, x: F64, y: F64) {
+  tab.finger_down(target, x, y, finger: 2)
+  tab.finger_move(target, x, y + 3.0, finger: 2)
+  tab.finger_up(finger: 2)
+}

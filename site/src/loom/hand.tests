@@ -1,5 +1,5 @@
 import test_tabs { css, open_blank_tab, open_tab }
-import ../steps { cord, row_heads, wind }
+import ../steps { brush, cord, row_heads, wind }
 
 with test_tabs
 
@@ -59,4 +59,16 @@ test "a thread that's let go between two pegs ends on the nearer, wherever it ca
     tab.pointer_up()
     expect tab.attribute(css(".tip"), "transform") == "translate(31 {nearest})"
   }
+}
+
+test "a drag is the same whether a second finger brushes a wound, a ringed or a distant peg" {
+  set_time_limit(240s)
+  (tab, board) = (open_tab("/"), css("#frame"))
+  tab.finger_down(board, 0.0, 0.0)
+  tab.finger_move(board, -4.0, 0.0)
+  (x, y) = each((0.0, 0.0), (-8.0, 3.0), (31.0, 9.0))
+  brush(tab, board, x, y)
+  tab.finger_move(board, 0.0, 3.0)
+  tab.finger_up()
+  expect cord(tab) == "M0 0L-4 0M-4 0L0 3"
 }

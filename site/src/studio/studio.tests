@@ -1,6 +1,6 @@
 import random
 import test_tabs { BrowserTab, css, open_tab }
-import ../steps { figures, row_heads }
+import ../steps { brush, figures, row_heads }
 
 with test_tabs
 
@@ -141,5 +141,19 @@ test "a second finger on the grid doesn't draw a line to the first" {
   for control in ["Dye your own", "Mirror"] { tab.click(control) }
   tab.finger_down(grid, 1.0, 1.0)
   tab.finger_down(grid, 37.0, 37.0, finger: 2)
+  tab.finger_move(grid, 2.0, 1.0)
   expect painted(tab, "indigo") == "M0 0h3v3h-3z"
+}
+
+test "a stroke is the same wherever a second finger brushes the grid" {
+  set_time_limit(240s)
+  (tab, grid) = (open_tab("/"), css("#grid"))
+  for control in ["Dye your own", "Mirror"] { tab.click(control) }
+  tab.finger_down(grid, 1.0, 1.0)
+  brush(tab, grid, each(7.0, 37.0), each(1.0, 37.0))
+  tab.finger_move(grid, 10.0, 1.0)
+  tab.finger_up()
+  expect painted(tab, "indigo") == "M0 0h12v3h-12z"
+  tab.click("Undo stroke")
+  expect painted(tab, "indigo") == ""
 }
