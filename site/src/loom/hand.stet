@@ -20,7 +20,8 @@ var was_dragged = false
 pub var position: Point? = none
 
 pub fn press(peg: Peg, event: PointerEvent) {
-  if event.button != 0 { return }
+  is_second_finger = @position is not none and @grip?.pointer != event.id
+  if event.button != 0 or is_second_finger { return }
   @grip = Grip { pointer: event.id, peg, pressed_at: on_screen(event) }
   @was_dragged = false
   @position = none
@@ -49,6 +50,10 @@ pub fn release(event: PointerEvent) {
   if @grip?.pointer != event.id { return }
   if @position is some(point) and peg_near(point, drop_radius) is some(peg) { play.lead(peg) }
   cancel()
+}
+
+pub fn interrupt(event: PointerEvent) {
+  if @grip?.pointer == event.id { cancel() }
 }
 
 pub fn cancel() {

@@ -54,7 +54,7 @@ view PegFrame() {
       aria-label="The frame"
       on.pointermove={hand.move(@board.locate(event), event)}
       on.pointerup={hand.release(event)}
-      on.pointercancel={hand.cancel()}
+      on.pointercancel={hand.interrupt(event)}
     >
       <Picture
         puzzle={play.puzzle}

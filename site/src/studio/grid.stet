@@ -9,8 +9,10 @@ const side = grid_size * cell_width
 
 pub view Grid(dye: Dye, is_mirrored: Bool) {
   var cursor = Cell { row: grid_size / 2, column: grid_size / 2 }
-  var is_painting = false
   var last_painted: Cell? = none
+
+  // A stroke belongs to the pointer that began it, and any other is ignored until it ends.
+  var painter: Int? = none
 
   // A quick pointer skips cells, so each one is joined to the one before.
   fn paint_under(event: PointerEvent) {
@@ -35,15 +37,15 @@ pub view Grid(dye: Dye, is_mirrored: Bool) {
     aria-label="Your motif. The arrow keys move, and Space paints."
     tabindex="0"
     on.pointerdown={
-      if event.button != 0 { return }
-      @is_painting = true
+      if event.button != 0 or (@painter is some(other) and other != event.id) { return }
+      @painter = event.id
       @last_painted = none
       draft.begin_stroke()
       paint_under(event)
     }
-    on.pointermove={if @is_painting { paint_under(event) }}
-    on.pointerup={@is_painting = false}
-    on.pointercancel={@is_painting = false}
+    on.pointermove={if @painter == event.id { paint_under(event) }}
+    on.pointerup={if @painter == event.id { @painter = none }}
+    on.pointercancel={if @painter == event.id { @painter = none }}
     on.keydown.up.prevent={move_cursor(-1, 0)}
     on.keydown.down.prevent={move_cursor(1, 0)}
     on.keydown.left.prevent={move_cursor(0, -1)}
