@@ -1,3 +1,4 @@
+import ./rules/design
 import ./rules/samples { at, played }
 
 test "a dead end is pointed out" {
@@ -18,4 +19,13 @@ test "only a cloth of 100% is called flawless" {
   for percent in 0..=100 {
     expect verdict(percent).contains("flawless") == (percent == 100)
   }
+}
+
+test "a long way into a blank row isn't said to blur it" {
+  // The dyer's turns are all 9, but 9, 15 and 3 make the motif too.
+  stripes = design.from_id("gentle_mmm-...-ggg_Stripes") else panic("it was refused")
+  game = Game.replay(stripes.puzzle(), [at(-4, 3), at(0, 3), at(13, 0), at(13, 3), at(13, 6)])
+  expect score.percent(game.after([at(9, 6), at(0, 9)])) == 100
+  expect progress(game)
+    == "The shortest way into row 2 is 6 too long. It still lines up, but moves the later rows."
 }
