@@ -1,5 +1,7 @@
+import random
 import ./rules/design
-import ./rules/samples { at, played }
+import ./rules/dyer { Difficulty }
+import ./rules/samples { at, drawn, played }
 
 test "a dead end is pointed out" {
   expect progress(played([at(-4, 3), at(-4, 9)])).starts_with("There's no way to row 1 from here.")
@@ -28,4 +30,30 @@ test "a long way into a blank row isn't said to blur it" {
   expect score.percent(game.after([at(9, 6), at(0, 9)])) == 100
   expect progress(game)
     == "The shortest way into row 2 is 6 too long. It still lines up, but moves the later rows."
+}
+
+type Columns = Int where 1 <= it <= design.grid_size
+
+test "what the caption foretells of a row comes true" (
+  columns: Columns,
+  level: Difficulty,
+  seed: u32,
+) {
+  set_time_limit(120s)
+  var game = Game(drawn(5, columns, level, seed).puzzle()), rng = random.new(seed)
+  while rng.choice(game.reachable()) is some(peg) {
+    (said, row) = (progress(game), game.winding.next_row())
+    direct = game.after(routes.shortest(game.winding) else [])
+    if said.lower_ascii().contains("unwind") {
+      expect not score.is_lined_up(direct, row)
+    } else if said.contains("in exactly {game.slack()}") {
+      for route in routes.arriving_at(game.winding, game.winding.used() + game.slack()) {
+        expect score.is_lined_up(game.after(route), row)
+      }
+    } else {
+      expect score.is_lined_up(direct, row)
+    }
+
+    game.lead(peg)
+  }
 }
