@@ -31,7 +31,7 @@ pub fn advice(game: Game, given: Hint) -> Text {
   match given {
     :lead_to(peg) => "Try the flashing peg: {move(game, peg).lower_ascii()}."
     :unwind_to(_) =>
-      "Some row will miss its place this way. Choose the flashing peg to unwind to it."
+      "Some turn won't match the dyer's this way. Choose the flashing peg to unwind to it."
   }
 }
 
@@ -48,6 +48,8 @@ pub fn progress(game: Game, is_by_eye: Bool = false) -> Text {
   drift = direct.drift(row)
   if is_by_eye {
     "Take detours until row {row + 1} lies true on the sketch, then go to the gold peg."
+  } else if drift > 0 and score.is_lined_up(direct, row) {
+    "The shortest way into row {row + 1} is {drift} too long, but the row still lines up."
   } else if drift > 0 {
     "Even the shortest way into row {row + 1} is now {drift} too long. Unwind, or let it blur."
   } else if drift == 0 and route.size == 1 {

@@ -28,8 +28,8 @@ test "a long way into a blank row isn't said to blur it" {
   stripes = design.from_id("gentle_mmm-...-ggg_Stripes") else panic("it was refused")
   game = Game.replay(stripes.puzzle(), [at(-4, 3), at(0, 3), at(13, 0), at(13, 3), at(13, 6)])
   expect score.percent(game.after([at(9, 6), at(0, 9)])) == 100
-  expect progress(game)
-    == "The shortest way into row 2 is 6 too long. It still lines up, but moves the later rows."
+  expect progress(game) == "The shortest way into row 2 is 6 too long, but the row still lines up."
+  expect advice(game, :unwind_to(at(0, 3))).starts_with("Some turn won't match the dyer's")
 }
 
 type Columns = Int where 1 <= it <= design.grid_size
