@@ -53,7 +53,7 @@ pub fn Design.to_pattern(self, name: Str, difficulty: Difficulty) -> Pattern? {
   from_id("{difficulty.name}_{letters.join("-")}_{title}")
 }
 
-// An id may come from anyone's link, so it's held to what the grid could have made.
+// An id may come from anyone's link, so its motif and name are held to the studio's limits.
 pub fn from_id(id: Str) -> Pattern? {
   claim if result is some(pattern) {
     pattern.motif.rows.size <= grid_size and pattern.motif.column_count <= grid_size

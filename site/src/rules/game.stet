@@ -1,4 +1,5 @@
 // A game is a puzzle's thread, and as much of it as the player has wound.
+import ./frame { knot }
 import ./peg { Peg, is_distance, span }
 import ./puzzle { Puzzle }
 import ./routes { led_to }
@@ -112,11 +113,18 @@ pub fn Game.drift(self, row: Int) -> Int { @winding.starts[row] - @puzzle.soluti
 // The moves that are left if the thread is unwound as far as a peg that holds it. A row is wound
 // in one move, so unwinding to either of its pegs leaves it in place.
 pub fn Game.moves_up_to(self, peg: Peg) -> List<Peg> {
+  claim result.is_prefix_of(@moves)
+
+  // Only unwinding to the knot takes all of the thread off.
+  claim result.is_empty() == (peg == knot)
+
+  if peg == knot { return [] }
   frame = @winding.frame
   var last = peg
   for row in 0..@winding.next_row() {
     if peg == frame.exit(row) { last = frame.entry(row) }
   }
 
-  if @moves.find(last) is some(index) { @moves[..index + 1] } else { [] }
+  index = @moves.find(last) else panic("the thread was unwound to a peg that doesn't hold it")
+  @moves[..index + 1]
 }

@@ -29,7 +29,7 @@ pub fn shortest(winding: Winding) -> List<Peg>? {
     settled.push(tip)
     for peg in trail.winding.reachable() {
       if settled.has(peg) { continue }
-      length = trail.length + try span(tip, peg)
+      length = trail.length + (span(tip, peg) else panic("a crooked stretch was offered"))
       trails.push(Trail {
         winding: led_to(copy trail.winding, peg),
         route: trail.route + [peg],
@@ -52,7 +52,7 @@ pub fn arriving_at(winding: Winding, start: Int) -> List<List<Peg>> {
   goal = winding.goal()
   var routes = List<List<Peg>>()
   for peg in winding.reachable() {
-    length = span(winding.tip(), peg) else continue
+    length = span(winding.tip(), peg) else panic("a crooked stretch was offered")
     slack = start - winding.used() - length
     if peg == goal {
       if slack == 0 { routes.push([peg]) }
