@@ -157,3 +157,13 @@ test "a stroke is the same wherever a second finger brushes the grid" {
   tab.click("Undo stroke")
   expect painted(tab, "indigo") == ""
 }
+
+test "the grid leaves a finger room to scroll the dialog, on a phone that's held either way" {
+  set_time_limit(120s)
+  tab = open_tab("/")
+  tab.click("Dye your own")
+  for (width, height) in [(360, 740), (568, 320), (740, 360)] {
+    tab.resize(width, height)
+    expect tab.bounding_box(css("#grid")).height <= tab.bounding_box(css(".studio")).height - 40.0
+  }
+}
