@@ -79,16 +79,16 @@ test "the page talks a player through a whole winding" {
   expect caption(tab).starts_with("Just right.") and figures(tab) == "0 of 5, 0%"
   wind(tab, eye_moves[1..3])
   expect caption(tab) == "Reach the gold peg in exactly 7 more, and row 2 lines up."
-  expect figures(tab) == "1 of 5, 20%"
+  expect figures(tab) == "1 of 5, 14%"
   wind(tab, eye_moves[3..])
   expect caption(tab).starts_with("Every band is in its place.") and figures(tab) == "5 of 5, 100%"
 }
 
-test "a last row that's 4 early loses 8 of the picture's 135 units" {
+test "a last row that's 4 early leaves 59 of 67 counted units right" {
   set_time_limit(120s)
   tab = open_tab("/")
   wind(tab, eye_moves[..11] + [(0, 15)])
-  expect figures(tab) == "4 of 5, 94%" and row_heads(tab) == "✓ ✓ ✓ ✓ ✗"
+  expect figures(tab) == "4 of 5, 88%" and row_heads(tab) == "✓ ✓ ✓ ✓ ✗"
   expect caption(tab).starts_with("It's wound, though some bands have drifted.")
 }
 
@@ -116,7 +116,7 @@ test "Undo takes back a move or a fresh start, and a new move ends Redo" {
   tab.click("Undo")
   expect cord(tab) == "M0 0L-4 0"
   tab.click("Redo")
-  expect figures(tab) == "1 of 5, 20%"
+  expect figures(tab) == "1 of 5, 14%"
   wind(tab, [(31, 3)])
   expect tab.is_disabled("Redo")
 }

@@ -20,7 +20,11 @@ pub view Help(on.close) {
       </ol>
       <Lengths width={144}/>
     </div>
-    <p>"Only the strands that cross the picture are scored. Any finished winding can be woven."</p>
+    <p>
+      "Only the strands that cross the picture are scored. The match counts each spot where the "
+      "motif or a wound strand is dyed, and is the share of those that you've wound in the right "
+      "color. Any finished winding can be woven."
+    </p>
     <details>
       <summary>"Keys"</summary>
       <shortcuts.Sheet commands={keys.commands}/>

@@ -17,7 +17,7 @@ test "a direction with no peg does nothing, and keys undo, redo and ask for a hi
   expect row_heads(tab) == "5 11 15 9 13"
   tab.press("control+shift+z")
   tab.press("h")
-  expect figures(tab) == "1 of 5, 20%" and caption(tab) == "Try the flashing peg: right 4."
+  expect figures(tab) == "1 of 5, 14%" and caption(tab) == "Try the flashing peg: right 4."
 }
 
 test "Enter leads the thread to the peg that has the focus" {

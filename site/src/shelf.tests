@@ -10,9 +10,9 @@ test "each pattern keeps its own winding, and Undo doesn't reach from one into a
   tab.click(css("a[href$=fish]"))
   expect row_heads(tab) == "17 11 15 9 13 13 9" and cord(tab) == "" and tab.is_disabled("Undo")
   tab.back()
-  expect figures(tab) == "1 of 5, 20%"
+  expect figures(tab) == "1 of 5, 14%"
   tab.reload()
-  expect figures(tab) == "1 of 5, 20%"
+  expect figures(tab) == "1 of 5, 14%"
 }
 
 test "two tabs share a winding, and neither can undo the other's moves" {
@@ -20,7 +20,7 @@ test "two tabs share a winding, and neither can undo the other's moves" {
   (first, second) = (open_tab("/"), open_tab("/"))
   wind(first, eye_moves[..2])
   wind(second, eye_moves[2..5])
-  expect figures(first) == "2 of 5, 40%" and first.is_disabled("Undo")
+  expect figures(first) == "2 of 5, 33%" and first.is_disabled("Undo")
 }
 
 test "the game goes on when nothing can be saved" {
@@ -28,7 +28,7 @@ test "the game goes on when nothing can be saved" {
   tab = open_tab("/")
   tab.set_storage_full(true)
   wind(tab, eye_moves[..5])
-  expect figures(tab) == "2 of 5, 40%"
+  expect figures(tab) == "2 of 5, 33%"
 }
 
 test "saved moves are wound only as far as the rules allow" {
@@ -37,7 +37,7 @@ test "saved moves are wound only as far as the rules allow" {
   tab.store(:local, "windings", `{"eye":[{"x":-4,"y":0},{"x":31,"y":3},{"x":0,"y":3}]}`)
   expect cord(tab) == "M0 0L-4 0"
   wind(tab, [(0, 3)])
-  expect figures(tab) == "1 of 5, 20%"
+  expect figures(tab) == "1 of 5, 14%"
 }
 
 test "a link to no pattern says so, and shows the first" {
@@ -67,7 +67,7 @@ test "a fresh start can still be undone after another tab has wound another patt
   wind(second, [(0, 3)])
   expect first.is_enabled("Undo")
   first.click("Undo")
-  expect figures(first) == "2 of 5, 40%"
+  expect figures(first) == "2 of 5, 33%"
 }
 
 // All that a tab shows of its own game, which leaves out the book.

@@ -23,6 +23,11 @@ test "only a cloth of 100% is called flawless" {
   }
 }
 
+test "a cloth is misty from 70%, and fine from 90%" {
+  (percent, start) = each((69, "Not the"), (70, "A misty"), (89, "A misty"), (90, "A fine"))
+  expect verdict(percent).starts_with("{start} cloth")
+}
+
 test "a long way into a blank row isn't said to blur it" {
   // The dyer's turns are all 9, but 9, 15 and 3 make the motif too.
   stripes = design.from_id("gentle_mmm-...-ggg_Stripes") else panic("it was refused")

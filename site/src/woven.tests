@@ -25,7 +25,7 @@ test "the book keeps the better of two cloths" {
   wind(tab, eye_moves[..11])
   short: List<(Int, Int)> = [(0, 15)]
   right: List<(Int, Int)> = [(-4, 18), (0, 15)]
-  for (ending, best) in [(short, 94), (right, 100), (short, 100)] {
+  for (ending, best) in [(short, 88), (right, 100), (short, 100)] {
     wind(tab, ending)
     tab.click(weave)
     expect tab.is_visible("Woven, {best}%")
@@ -40,7 +40,7 @@ test "Undo brings the frame back, and Redo doesn't weave by itself" {
   wind(tab, eye_moves)
   tab.click(weave)
   tab.click("Undo")
-  expect figures(tab) == "4 of 5, 80%" and tab.count(css(".cloth")) == 0
+  expect figures(tab) == "4 of 5, 85%" and tab.count(css(".cloth")) == 0
   tab.click("Redo")
   expect tab.is_visible(weave)
 }
@@ -86,7 +86,7 @@ test "a worse cloth from one tab doesn't replace what another has saved" {
   saved = `{"eye":{"strands":[["madder"]],"percent":95},"fish":{"strands":[],"percent":40}}`
   tab.store(:local, "cloths", saved)
   tab.click(weave)
-  expect figures(tab) == "4 of 5, 94%" and caption(tab).starts_with("A fine cloth")
+  expect figures(tab) == "4 of 5, 88%" and caption(tab).starts_with("A misty cloth")
   tab.reload()
   expect tab.texts(css(".shelf small"))[..3] == ["Woven, 95%", "Gentle", "Woven, 40%"]
   expect drawn_bands(tab, ".woven [stroke='#ad3528']") == ["0: 0 to 1"]

@@ -17,7 +17,7 @@ test "on a phone, a hint to unwind into the last turn shows its peg" {
   for key in "a c d z h".words() { tab.press(key) }
   expect tab.attribute(marked, "transform") == "translate(31 3)" and is_in_view(tab, marked)
   tab.click(marked)
-  expect figures(tab) == "1 of 5, 20%"
+  expect figures(tab) == "1 of 5, 14%"
 }
 
 test "on a phone, every hint is in view, for a player who cuts each turn short" {

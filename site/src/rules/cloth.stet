@@ -27,9 +27,7 @@ pub fn Cloth.weave(game: Game) -> Cloth? {
   }
 
   if not game.winding.is_finished() { return none }
-  strands = List.filled_by(game.winding.starts.size, row => score.strand(game, row))
-  proof score.scores_the_strands(game, strands)
-  Cloth { strands, percent: score.percent(game) }
+  Cloth { strands: score.wound_strands(game), percent: score.percent(game) }
 }
 
 // Keeps a cloth under its pattern's id, unless a better one is there. A tie goes to the new one.

@@ -10,7 +10,10 @@ test "a cloth repeats what was wound, and not the motif" {
 }
 
 test "a cloth's percent counts units, and not whole rows" {
-  expect Cloth.weave(played([at(0, 3), at(9, 6), at(0, 9)]))?.percent == 33
+  expect Cloth.weave(played([at(0, 3), at(9, 6), at(0, 9)]))?.percent == 0
+
+  // The first row has 3 right of 3. The others are 6 early, and have none of 6 and none of 9.
+  expect Cloth.weave(played([at(-4, 0), at(0, 3), at(9, 6), at(0, 9)]))?.percent == 16
   expect Cloth.weave(played([at(-4, 3), at(0, 3), at(13, 3), at(9, 6), at(0, 9)]))?.percent == 100
 }
 

@@ -52,32 +52,104 @@ pub fn rows_lined_up(game: Game) -> Int {
   count
 }
 
-// The share of the whole picture that has the right color. It's rounded down, so that a picture
-// with any flaw scores less than 100.
+// The strands of the rows that are wound so far.
+pub fn wound_strands(game: Game) -> List<List<Dye>> {
+  claim result.size == game.winding.starts.size
+  claim every row, shown in result { shown == strand(game, row) }
+
+  List.filled_by(game.winding.starts.size, row => strand(game, row))
+}
+
+// The match, which says how much of the motif is there.
 pub fn percent(game: Game) -> Int {
   spec rows_wound = game.winding.starts.size
-  spec area = game.winding.frame.row_count * game.winding.frame.width
 
   // Only the strands that cross the picture count.
-  claim result == 100 * range_list(0, rows_wound).sum(row => matches_in(game, row)) / area
+  claim result == share_right(wound_strands(game), game.puzzle.motif)
   claim 0 <= result <= 100
 
-  // Rows that aren't wound earn nothing, however much thread is on the side pegs.
-  claim result * game.winding.frame.row_count <= 100 * rows_wound
+  // Nothing is earned until a row is wound, however much thread is on the side pegs.
+  claim if rows_wound == 0 { result == 0 }
   claim (result == 100)
     == (game.winding.is_finished() and (every row in 0..rows_wound { shows_motif(game, row) }))
 
-  frame = game.winding.frame
-  var matches = 0
-  for row in 0..game.winding.starts.size {
-    invariant matches == range_list(0, row).sum(done => matches_in(game, done))
-    invariant 0 <= matches <= row * frame.width
-    invariant (matches == row * frame.width) == (every done in 0..row { shows_motif(game, done) })
+  strands = wound_strands(game)
+  proof judges_the_strands(game, strands)
+  percent_of(strands, game.puzzle.motif)
+}
 
-    matches += matches_in(game, row)
+// The match that some strands earn as a motif's first rows.
+pub fn percent_of(strands: [List<Dye>], motif: Motif) -> Int {
+  require strands.size <= motif.rows.size and strands.all(it => it.size == motif.width())
+  claim result == share_right(strands, motif)
+  claim 0 <= result <= 100
+  claim (result == 100) == is_flawless(strands, motif)
+  claim if strands.is_empty() { result == 0 }
+
+  // Bare ground earns nothing: a flawed picture only scores if some of its dye is in place.
+  claim if 0 < result < 100 {
+    any row in 0..strands.size { has_dye_in_place(strands, motif, row) }
   }
 
-  100 * matches / (frame.row_count * frame.width)
+  var counted = 0, right = 0
+  for row in 0..motif.rows.size {
+    invariant counted == range_list(0, row).sum(done => counted_in(strands, motif, done))
+    invariant right == range_list(0, row).sum(done => right_in(strands, motif, done))
+    invariant 0 <= right <= counted
+    invariant if row <= strands.size {
+      (right == counted) == (every done in 0..row { is_all_right(strands, motif, done) })
+    }
+
+    invariant right == 0 or (any done in 0..row { has_dye_in_place(strands, motif, done) })
+
+    tally = tally_row(strands, motif, row)
+    counted += tally.counted
+    right += tally.right
+  }
+
+  is_finished = strands.size == motif.rows.size
+  if counted == 0 {
+    return if is_finished { 100 } else { 0 }
+  }
+
+  share = 100 * right / counted
+  if is_finished { share } else { min(share, 99) }
+}
+
+data Tally { counted: Int, right: Int }
+
+fn tally_row(strands: [List<Dye>], motif: Motif, row: Int) -> Tally {
+  require 0 <= row < motif.rows.size and strands.all(it => it.size == motif.width())
+  claim result.counted == counted_in(strands, motif, row)
+  claim result.right == right_in(strands, motif, row)
+  claim 0 <= result.right <= result.counted
+  claim if row < strands.size {
+    (result.right == result.counted) == is_all_right(strands, motif, row)
+  }
+
+  claim result.right == 0 or has_dye_in_place(strands, motif, row)
+
+  var counted = 0, right = 0
+  for x in 0..motif.width() {
+    invariant counted == range_list(0, x).count(it => is_counted(strands, motif, row, it))
+    invariant right == range_list(0, x)
+      .count(it => is_counted(strands, motif, row, it) and is_right(strands, motif, row, it))
+    invariant 0 <= right <= counted
+    invariant if row < strands.size {
+      (right == counted) == (every done in 0..x { is_right(strands, motif, row, done) })
+    }
+
+    invariant right == 0 or has_dye_in_place(strands, motif, row)
+
+    wanted = motif.dye_at(row, x)
+    shown = if row < strands.size { strands[row][x] } else { Dye.undyed }
+    prove is_counted(strands, motif, row, x) == (wanted != :undyed or shown != :undyed)
+    if wanted == :undyed and shown == :undyed { continue }
+    counted += 1
+    if shown == wanted { right += 1 }
+  }
+
+  Tally { counted, right }
 }
 
 spec fn shows_motif(game: Game, row: Int) -> Bool {
@@ -92,31 +164,55 @@ pub proof fn any_detours_of_the_right_length_win(game: Game) {
   claim percent(game) == 100
 }
 
-// The next three judge some strands by a motif, whose cells are 3 units wide. They share no code
-// with the score.
+// The spec functions from here on judge some strands by a motif, whose cells are 3 units wide. They
+// share no code with the score.
+spec fn is_counted(strands: [List<Dye>], motif: Motif, row: Int, x: Int) -> Bool {
+  (motif.rows.get(row)?.get(x / 3) is some(wanted) and wanted != :undyed)
+    or (strands.get(row)?.get(x) is some(shown) and shown != :undyed)
+}
+
 spec fn is_right(strands: [List<Dye>], motif: Motif, row: Int, x: Int) -> Bool {
   strands.get(row)?.get(x) == motif.rows.get(row)?.get(x / 3)
 }
 
+spec fn is_all_right(strands: [List<Dye>], motif: Motif, row: Int) -> Bool {
+  every x in 0..3 * motif.column_count { is_right(strands, motif, row, x) }
+}
+
+spec fn has_dye_in_place(strands: [List<Dye>], motif: Motif, row: Int) -> Bool {
+  shown = strands.get(row) else return false
+  any x, dye in shown { dye != :undyed and motif.rows.get(row)?.get(x / 3) == dye }
+}
+
+spec fn counted_in(strands: [List<Dye>], motif: Motif, row: Int) -> Int {
+  range_list(0, 3 * motif.column_count).count(x => is_counted(strands, motif, row, x))
+}
+
+spec fn right_in(strands: [List<Dye>], motif: Motif, row: Int) -> Int {
+  range_list(0, 3 * motif.column_count)
+    .count(x => is_counted(strands, motif, row, x) and is_right(strands, motif, row, x))
+}
+
 pub spec fn is_flawless(strands: [List<Dye>], motif: Motif) -> Bool {
-  every row in 0..motif.rows.size {
-    every x in 0..3 * motif.column_count { is_right(strands, motif, row, x) }
-  }
+  every row in 0..motif.rows.size { is_all_right(strands, motif, row) }
 }
 
 pub spec fn share_right(strands: [List<Dye>], motif: Motif) -> Int {
-  width = 3 * motif.column_count
-  right = range_list(0, strands.size)
-    .sum(row => range_list(0, width).count(x => is_right(strands, motif, row, x)))
-  100 * right / (motif.rows.size * width)
+  counted = range_list(0, motif.rows.size).sum(row => counted_in(strands, motif, row))
+  right = range_list(0, motif.rows.size).sum(row => right_in(strands, motif, row))
+  if strands.size == motif.rows.size {
+    if counted == 0 { 100 } else { 100 * right / counted }
+  } else {
+    if counted == 0 { 0 } else { min(100 * right / counted, 99) }
+  }
 }
 
-// The score can be told from the strands and the motif alone, so nothing else has a part in it.
-pub proof fn scores_the_strands(game: Game, strands: [List<Dye>]) {
+// A game's strands are flawless just when all of its rows are wound and lined up.
+proof fn judges_the_strands(game: Game, strands: [List<Dye>]) {
   require strands.size == game.winding.starts.size
   require every row, shown in strands { shown == strand(game, row) }
-  claim percent(game) == share_right(strands, game.puzzle.motif)
-  claim (percent(game) == 100) == is_flawless(strands, game.puzzle.motif)
+  claim is_flawless(strands, game.puzzle.motif)
+    == (game.winding.is_finished() and (every row in 0..strands.size { shows_motif(game, row) }))
 
   (motif, width) = (game.puzzle.motif, game.winding.frame.width)
   prove width == 3 * motif.column_count and motif.rows.size == game.winding.frame.row_count
@@ -126,13 +222,6 @@ pub proof fn scores_the_strands(game: Game, strands: [List<Dye>]) {
     }
   }
 
-  prove every row in 0..strands.size {
-    matches_in(game, row) == range_list(0, width).count(x => is_right(strands, motif, row, x))
-  }
-
-  prove range_list(0, strands.size).sum(row => matches_in(game, row))
-    == range_list(0, strands.size)
-      .sum(row => range_list(0, width).count(x => is_right(strands, motif, row, x)))
   prove every row in 0..strands.size {
     shows_motif(game, row) == every x in 0..width { is_right(strands, motif, row, x) }
   }
