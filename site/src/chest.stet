@@ -1,16 +1,16 @@
 // The chest keeps the best cloth that's been woven from each pattern.
 import storage
 import ./rules/book
-import ./rules/cloth { Cloth, keep_best }
+import ./rules/cloth { Cloth, StoredCloth, find_kept, keep_best }
 import ./rules/pattern { Pattern }
 
-live saved = storage.slot("cloths", Map<Text, Cloth>())
+live saved = storage.slot("cloths", Map<Text, StoredCloth>())
 
-pub live cloths = @saved.value
+pub fn cloth_for(pattern: Pattern) -> Cloth? { find_kept(@saved.value, pattern.id, pattern.motif) }
 
 pub fn keep(id: Str, cloth: Cloth) { @saved.change(it => keep_best(edit it, id, cloth)) }
 
 // The first pattern in the book that hasn't been woven, or else the very first.
 pub fn first_unwoven() -> Pattern {
-  book.patterns.first_where(pattern => not @cloths.has(pattern.id)) else book.patterns[0]
+  book.patterns.first_where(pattern => cloth_for(pattern) is none) else book.patterns[0]
 }

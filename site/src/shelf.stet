@@ -5,11 +5,10 @@ import ./drawing/shapes { MotifPicture, Strokes }
 import ./play
 import ./rules/book
 import ./rules/cloth { Cloth }
-import ./rules/motif { Motif }
 import ./rules/pattern { Pattern }
 
 pub view Shelf() {
-  live woven_count = book.patterns.count(pattern => chest.cloths.has(pattern.id))
+  live woven_count = book.patterns.count(pattern => chest.cloth_for(pattern) is not none)
 
   <nav class="shelf" id="book" aria-label="The pattern book">
     <header>
@@ -22,7 +21,7 @@ pub view Shelf() {
 }
 
 view Swatch(pattern: Pattern) {
-  live cloth = chest.cloths.get(pattern.id)
+  live cloth = chest.cloth_for(pattern)
 
   <a
     href="/?pattern={pattern.id}"
@@ -31,7 +30,7 @@ view Swatch(pattern: Pattern) {
   >
     <div class="swatch" class.woven={@cloth is not none}>
       if @cloth is some(cloth) {
-        <Cutting cloth={cloth} motif={pattern.motif}/>
+        <Cutting cloth={cloth}/>
       } else {
         <MotifPicture class="unwoven" motif={pattern.motif} aria-hidden="true"/>
       }
@@ -44,8 +43,8 @@ view Swatch(pattern: Pattern) {
 }
 
 // One repeat of a cloth.
-view Cutting(cloth: Cloth, motif: Motif) {
-  <svg viewBox="-3 -2 {motif.width() + 6} {motif.height() + 4}" aria-hidden="true">
+view Cutting(cloth: Cloth) {
+  <svg viewBox="-3 -2 {cloth.motif.width() + 6} {cloth.motif.height() + 4}" aria-hidden="true">
     <Strokes strokes={fibers.strokes(cloth.strands, 4)}/>
   </svg>
 }

@@ -1,17 +1,34 @@
 // A cloth is woven from the strands of a finished winding, flaws and all.
 import json { Json }
 import ./game { Game }
+import ./motif { Motif }
 import ./score
 import ./thread { Dye }
 
-pub data Cloth { strands: List<List<Dye>>, percent: Int }
-Cloth is Json
+pub type Cloth {
+  pub readonly motif: Motif,
+  pub readonly strands: List<List<Dye>>,
+  pub readonly percent: Int,
+}
+  // Wherever a cloth came from, its percent is the match that its own strands earn.
+  claim fits(@strands, @motif)
+  claim @percent == score.share_right(@strands, @motif)
+
+// A cloth as the browser stores it, under its pattern's id.
+pub type StoredCloth { strands: List<List<Dye>>, percent: Int }
+pub StoredCloth is Json
+
+spec fn fits(strands: [List<Dye>], motif: Motif) -> Bool {
+  strands.size == motif.rows.size
+    and (every strand in strands { strand.size == 3 * motif.column_count })
+}
 
 // Returns none until every row is wound.
 pub fn Cloth.weave(game: Game) -> Cloth? {
   claim (result is none) == not game.winding.is_finished()
   claim if result is some(cloth) {
-    cloth.strands.size == game.winding.frame.row_count
+    cloth.motif == game.puzzle.motif
+      and cloth.strands.size == game.winding.frame.row_count
       and (every row, strand in cloth.strands { strand == score.strand(game, row) })
   }
 
@@ -27,13 +44,33 @@ pub fn Cloth.weave(game: Game) -> Cloth? {
   }
 
   if not game.winding.is_finished() { return none }
-  Cloth { strands: score.wound_strands(game), percent: score.percent(game) }
+  Cloth {
+    motif: game.puzzle.motif,
+    strands: score.wound_strands(game),
+    percent: score.percent(game),
+  }
+}
+
+// The cloth that's kept under a pattern's id.
+pub fn find_kept(cloths: Map<Text, StoredCloth>, id: Str, motif: Motif) -> Cloth? {
+  claim (result is not none) == (cloths.get(id) is some(found) and fits(found.strands, motif))
+  claim if result is some(cloth) {
+    cloth.motif == motif and cloths.get(id)?.strands == cloth.strands
+  }
+
+  stored = try cloths.get(id)
+  Cloth { motif, strands: stored.strands, percent: stored.percent }
 }
 
 // Keeps a cloth under its pattern's id, unless a better one is there. A tie goes to the new one.
-pub fn keep_best(edit cloths: Map<Text, Cloth>, id: Str, cloth: Cloth) {
+pub fn keep_best(edit cloths: Map<Text, StoredCloth>, id: Str, cloth: Cloth) {
   spec is_beaten = (old cloths).get(id) is some(best) and best.percent > cloth.percent
-  claim cloths.get(id) == if is_beaten { (old cloths).get(id) } else { cloth }
+  claim if is_beaten {
+    cloths.get(id) == (old cloths).get(id)
+  } else {
+    cloths.get(id) is some(now) and now.strands == cloth.strands and now.percent == cloth.percent
+  }
+
   claim every other: Text { other == id or cloths.get(other) == (old cloths).get(other) }
 
   // Weaving again never costs anyone a cloth or a point, on any pattern.
@@ -42,7 +79,7 @@ pub fn keep_best(edit cloths: Map<Text, Cloth>, id: Str, cloth: Cloth) {
   }
 
   if cloths.get(id) is some(kept) and kept.percent > cloth.percent { return }
-  cloths[id] = cloth
+  cloths[id] = StoredCloth { strands: cloth.strands, percent: cloth.percent }
 }
 
 // Repeats the picture three times across, with the middle one mirrored as a folded warp would be,

@@ -19,13 +19,16 @@ test "a cloth's percent counts units, and not whole rows" {
 
 test "each tier of a cloth has every strand in order, and its middle repeat is mirrored" {
   (rows, tiers) = each((5, 3), (6, 2), (13, 2))
-  strands: List<List<Dye>> = List.filled_by(rows, row => [Dye.all[row % 5], Dye.all[1 + row / 5]])
-  field = Cloth { strands, percent: 0 }.field().map(row => row.map(dye => dye.letter).join(""))
+  strands: List<List<Dye>> =
+    List.filled_by(rows, row => [Dye.all[row % 5], Dye.green, Dye.all[1 + row / 5]])
+  motif = Motif.parse("i ".repeat(rows)) else panic("it was refused")
+  cloth = Cloth { motif, strands, percent: score.percent_of(strands, motif) }
+  field = cloth.field().map(row => row.map(dye => dye.letter).join(""))
   expect field.size == 1 + tiers * (rows + 1)
   for tier in 0..tiers {
     for row, strand in strands {
-      (a, b) = (strand[0].letter, strand[1].letter)
-      expect field[1 + tier * (rows + 1) + row] == ".....{a}{b}.....{b}{a}.....{a}{b}....."
+      (a, b) = (strand[0].letter, strand[2].letter)
+      expect field[1 + tier * (rows + 1) + row] == ".....{a}g{b}.....{b}g{a}.....{a}g{b}....."
     }
   }
 }
