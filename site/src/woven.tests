@@ -81,13 +81,17 @@ test "a last row that drifted by 4 is drawn that way in the cloth, and in the bo
 
 test "a worse cloth from one tab doesn't replace what another has saved" {
   set_time_limit(120s)
-  tab = open_tab("/")
+  (tab, other) = (open_tab("/"), open_tab("/", browser: "another"))
+  wind(other, eye_moves)
+  other.click(weave)
+  other.visit("/?pattern=fish")
+  for key in "x x x x x x x enter".words() { other.press(key) }  // That's 43 right of 210.
+
   wind(tab, eye_moves[..11] + [(0, 15)])
-  saved = `{"eye":{"strands":[["madder"]],"percent":95},"fish":{"strands":[],"percent":40}}`
-  tab.store(:local, "cloths", saved)
+  tab.store(:local, "cloths", other.stored(:local, "cloths") else panic("nothing was saved"))
   tab.click(weave)
   expect figures(tab) == "4 of 5, 88%" and caption(tab).starts_with("A misty cloth")
   tab.reload()
-  expect tab.texts(css(".shelf small"))[..3] == ["Woven, 95%", "Gentle", "Woven, 40%"]
-  expect drawn_bands(tab, ".woven [stroke='#ad3528']") == ["0: 0 to 1"]
+  expect tab.texts(css(".shelf small"))[..3] == ["Woven, 100%", "Gentle", "Woven, 20%"]
+  expect drawn_bands(tab, "[href$=eye] [stroke='#26407c']").last() == "4: 9 to 18"
 }

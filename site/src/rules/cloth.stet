@@ -14,7 +14,8 @@ pub type Cloth {
   claim fits(@strands, @motif)
   claim @percent == score.share_right(@strands, @motif)
 
-// A cloth as the browser stores it, under its pattern's id.
+// A cloth as the browser stores it, under its pattern's id. Nothing here reads its percent. That's
+// written for a tab that still has an older page open, which couldn't read the book without it.
 pub type StoredCloth { strands: List<List<Dye>>, percent: Int }
 pub StoredCloth is Json
 
@@ -51,20 +52,22 @@ pub fn Cloth.weave(game: Game) -> Cloth? {
   }
 }
 
-// The cloth that's kept under a pattern's id.
+// The cloth that's kept under a pattern's id. It's none unless its strands are the motif's size.
 pub fn find_kept(cloths: Map<Text, StoredCloth>, id: Str, motif: Motif) -> Cloth? {
   claim (result is not none) == (cloths.get(id) is some(found) and fits(found.strands, motif))
   claim if result is some(cloth) {
     cloth.motif == motif and cloths.get(id)?.strands == cloth.strands
   }
 
-  stored = try cloths.get(id)
-  Cloth { motif, strands: stored.strands, percent: stored.percent }
+  strands = (try cloths.get(id)).strands
+  if strands.size != motif.rows.size or strands.any(it => it.size != motif.width()) { return none }
+  Cloth { motif, strands, percent: score.percent_of(strands, motif) }
 }
 
 // Keeps a cloth under its pattern's id, unless a better one is there. A tie goes to the new one.
 pub fn keep_best(edit cloths: Map<Text, StoredCloth>, id: Str, cloth: Cloth) {
-  spec is_beaten = (old cloths).get(id) is some(best) and best.percent > cloth.percent
+  spec is_beaten =
+    find_kept(old cloths, id, cloth.motif) is some(best) and best.percent > cloth.percent
   claim if is_beaten {
     cloths.get(id) == (old cloths).get(id)
   } else {
@@ -75,10 +78,15 @@ pub fn keep_best(edit cloths: Map<Text, StoredCloth>, id: Str, cloth: Cloth) {
 
   // Weaving again never costs anyone a cloth or a point, on any pattern.
   claim every woven, earlier in old cloths {
-    cloths.get(woven) is some(now) and now.percent >= earlier.percent
+    cloths.get(woven) is some(now)
+      and if fits(earlier.strands, cloth.motif) {
+        fits(now.strands, cloth.motif)
+          and score.share_right(now.strands, cloth.motif)
+            >= score.share_right(earlier.strands, cloth.motif)
+      }
   }
 
-  if cloths.get(id) is some(kept) and kept.percent > cloth.percent { return }
+  if find_kept(cloths, id, cloth.motif) is some(kept) and kept.percent > cloth.percent { return }
   cloths[id] = StoredCloth { strands: cloth.strands, percent: cloth.percent }
 }
 

@@ -1,4 +1,4 @@
-import ./samples { at, played }
+import ./samples { at, played, small_puzzle }
 
 test "an unfinished winding can't be woven" { expect Cloth.weave(played([at(0, 3)])) is none }
 
@@ -31,4 +31,18 @@ test "each tier of a cloth has every strand in order, and its middle repeat is m
       expect field[1 + tier * (rows + 1) + row] == ".....{a}g{b}.....{b}g{a}.....{a}g{b}....."
     }
   }
+}
+
+test "a stored cloth is found only if it has a strand of the right length for each row" {
+  (rows, last_width) = (each(1..=4), each(0, 8, 9, 10))
+  strands = List.filled_by(
+    rows,
+    row => List.filled(if row == rows - 1 { last_width } else { 9 }, Dye.indigo),
+  )
+  var cloths = Map<Text, StoredCloth>()
+  cloths["small"] = StoredCloth { strands, percent: 100 }
+  found = find_kept(cloths, "small", small_puzzle().motif)
+
+  // All 27 units count, and the motif has 6 of indigo.
+  expect found?.percent == if rows == 3 and last_width == 9 { 22 } else { none }
 }
