@@ -1,5 +1,5 @@
 import test_tabs { BrowserTab, css, open_tab, wait }
-import ../steps { cord, figures }
+import ../steps { cord, figures, peg }
 
 with test_tabs
 
@@ -61,4 +61,31 @@ test "a frame of any shape fits a screen of any shape, with the ringed pegs in v
 
     tab.press("x")
   }
+}
+
+// This motif is so narrow that a slide brings another peg under a finger that's resting on (0, 3).
+fn drag_across_the_bar() -> BrowserTab {
+  (tab, frame) = (open_tab("/?pattern=gentle_i-i-i_Bar"), css("#frame"))
+  tab.resize(360, 740)
+  at_first = tab.bounding_box(frame)
+  tab.finger_down(frame, 0.0, 0.0)
+  for (x, y) in [(-4.0, 0.0), (0.0, 3.0)] { tab.finger_move(frame, x, y) }
+  wait(2s)
+  expect tab.bounding_box(frame) == at_first and not is_in_view(tab, peg(7, 3))
+  tab
+}
+
+test "on a phone, a drag that rests on a row's peg catches only the pegs that it goes to" {
+  set_time_limit(120s)
+  tab = drag_across_the_bar()
+  tab.finger_move(css("#frame"), 3.0, 6.0)
+  tab.finger_up()
+  expect cord(tab) == "M0 0L-4 0M-4 0L0 3M3 3L3 6"
+}
+
+test "on a phone, the frame slides once a drag ends or is interrupted" {
+  set_time_limit(120s)
+  tab = drag_across_the_bar()
+  if each(true, false) { tab.finger_up() } else { tab.cancel_touch() }
+  expect is_in_view(tab, peg(7, 3)) and cord(tab) == "M0 0L-4 0M-4 0L0 3"
 }
