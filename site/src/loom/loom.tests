@@ -1,5 +1,5 @@
 import test_tabs { BrowserTab, css, open_tab, wait }
-import ../steps { cord, figures, peg }
+import ../steps { brush, cord, figures, peg }
 
 with test_tabs
 
@@ -88,4 +88,27 @@ test "on a phone, the frame slides once a drag ends or is interrupted" {
   tab = drag_across_the_bar()
   if each(true, false) { tab.finger_up() } else { tab.cancel_touch() }
   expect is_in_view(tab, peg(7, 3)) and cord(tab) == "M0 0L-4 0M-4 0L0 3"
+}
+
+test "nothing that happens during a drag moves the frame, on a screen of any shape" {
+  set_time_limit(240s)
+  (tab, frame) = (open_tab("/?pattern=gentle_i-i-i_Bar"), css("#frame"))
+  (width, height) = each((360, 740), (320, 568), (740, 360), (900, 700))
+  tab.resize(width, height)
+  for key in ["x", "x"] { tab.press(key) }
+
+  // The drag begins by unwinding a row. Then come a second finger, a hint and a finished winding.
+  tab.finger_down(frame, 3.0, 3.0)
+  at_first = tab.bounding_box(frame)
+  tab.finger_move(frame, 1.5, 4.5)
+  expect cord(tab) == "M0 0L0 3" and tab.bounding_box(frame) == at_first
+  brush(tab, frame, 0.0, 0.0)
+  for key in "h backspace x x x backspace control+z".words() {
+    tab.press(key)
+    wait(1s)
+    expect tab.bounding_box(frame) == at_first
+  }
+
+  tab.finger_up()
+  expect tab.is_focused("Weave the cloth")
 }
