@@ -8,7 +8,7 @@
   --card: light-dark(#fdfaf2, #21232f);
   --walnut: #33231b;
   --ecru: #efe4cb;
-  --tray-height: 4.4rem;
+  --tray-height: 4.6rem;
   --gold: #f2c35b;
 }
 
@@ -55,6 +55,7 @@ main { display: grid; grid-template-columns: minmax(0, 1fr); gap: 1rem }
 .caption {
   display: grid;
   place-items: center;
+  align-content: center;
   min-height: 3.6rem;
   margin: 0;
   padding: 0.4rem 0.75rem;

@@ -3,6 +3,7 @@
 import ../play
 import ../rules/peg { Peg }
 import ./board { Point }
+import ./layout { Layout }
 
 // A press is a click until the pointer has moved this many pixels.
 const click_slop = 8.0
@@ -11,7 +12,7 @@ const click_slop = 8.0
 const catch_radius = 1.1
 const drop_radius = 1.9
 
-data Grip { pointer: Int, peg: Peg, pressed_at: Point }
+data Grip { pointer: Int, peg: Peg, pressed_at: Point, layout: Layout }
 
 var grip: Grip? = none
 var was_dragged = false
@@ -19,10 +20,13 @@ var was_dragged = false
 // Where the end of the thread is being held, in the frame's units.
 pub var position: Point? = none
 
+// The frame is held still from the press, so that no other peg can come under the pointer.
+pub live held_layout = @grip?.layout
+
 pub fn press(peg: Peg, event: PointerEvent) {
   is_second_finger = @position is not none and @grip?.pointer != event.id
   if event.button != 0 or is_second_finger { return }
-  @grip = Grip { pointer: event.id, peg, pressed_at: on_screen(event) }
+  @grip = Grip { pointer: event.id, peg, pressed_at: on_screen(event), layout: Layout.measure() }
   @was_dragged = false
   @position = none
 }

@@ -30,4 +30,5 @@
   }
 
   #frame.at-right { translate: min(0px, 100cqw - 100%) }
+  #frame.still { transition: none }
 }

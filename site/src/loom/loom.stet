@@ -13,7 +13,11 @@ import ./skein { Skein }
 pub view Loom() {
   live progress = words.progress(play.game, is_by_eye: preferences.is_by_eye)
 
-  <p class="caption" role="status">
+  <p
+    class="caption"
+    role="status"
+    style.height={if hand.held_layout is some(held) { "{held.caption_height}px" }}
+  >
     if play.refusal is some(reason) {
       {words.refusal(reason)}
     } else if play.advice is some(hint) {
@@ -25,7 +29,10 @@ pub view Loom() {
   <PegFrame/>
   if play.game.winding.is_finished() {
     <div class="afterward">
-      <button class="onward" autofocus on.click={play.weave()}>"Weave the cloth"</button>
+      // Taking the focus can scroll the page, so that waits for a drag to end.
+      <button class="onward" autofocus={hand.position is none} on.click={play.weave()}>
+        "Weave the cloth"
+      </button>
     </div>
   } else {
     <Skein/>
@@ -50,6 +57,8 @@ view PegFrame() {
       style.--aspect={F64(@board.width) / F64(@board.height)}
       style.--side-share={F64(@board.reach) / F64(@board.width)}
       class="at-{@side.name}"
+      class.still={hand.held_layout is not none}
+      style.translate={if hand.held_layout is some(held) { "{held.slide}px" }}
       role="group"
       aria-label="The frame"
       on.pointermove={hand.move(@board.locate(event), event)}
