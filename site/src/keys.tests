@@ -67,3 +67,20 @@ test "the keys can unwind a saved winding to every peg that a click can" {
   by_keys.press("control+z")
   expect cord(by_keys) == "M0 0L-4 0"
 }
+
+test "H and W leave a flawless cloth where it is" {
+  set_time_limit(120s)
+  tab = open_tab("/")
+  for key in "a c d x a a x e d z z x e enter h w".words() { tab.press(key) }
+  expect tab.count(css(".cloth")) == 1 and caption(tab).starts_with("A flawless cloth")
+}
+
+test "H goes back from a flawed cloth to the frame, and gives a hint" {
+  set_time_limit(120s)
+  tab = open_tab("/")
+  for key in "a c d x a a x e d z x enter".words() { tab.press(key) }
+  expect figures(tab) == "4 of 5, 76%" and tab.count(css(".cloth")) == 1
+  tab.press("h")
+  expect tab.count(css(".cloth")) == 0 and tab.count(css(".beacon")) == 1
+  expect caption(tab).ends_with("Choose the flashing peg to unwind to it.")
+}
