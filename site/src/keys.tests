@@ -1,5 +1,5 @@
 import test_tabs { css, open_tab }
-import ./steps { caption, cord, eye_moves, figures, row_heads, wind }
+import ./steps { caption, cord, eye_moves, figures, game_shown, row_heads, wind }
 
 with test_tabs
 
@@ -83,4 +83,22 @@ test "H goes back from a flawed cloth to the frame, and gives a hint" {
   tab.press("h")
   expect tab.count(css(".cloth")) == 0 and tab.count(css(".beacon")) == 1
   expect caption(tab).ends_with("Choose the flashing peg to unwind to it.")
+}
+
+test "a key does nothing whenever its button is disabled" {
+  set_time_limit(240s)
+  tab = open_tab("/")
+
+  // These leave a fresh frame, a hint, a flawless winding, its cloth, and a flawed cloth.
+  flawless = "a c d x a a x e d z z x e"
+  openings: List<Text> = ["", "a c h", flawless, "{flawless} enter", "x x x x x enter"]
+  for key in openings[each(0..5)].words() { tab.press(key) }
+
+  // A refusal would be lost if a key so much as tidied the frame.
+  if tab.count(css("#frame")) == 1 { wind(tab, [(-8, 3)]) }
+  before = game_shown(tab)
+  for (button, key) in [("Undo", "control+z"), ("Redo", "control+shift+z"), ("Hint", "h")] {
+    if tab.is_disabled(button) { tab.press(key) }
+    expect game_shown(tab) == before
+  }
 }

@@ -1,5 +1,5 @@
-import test_tabs { BrowserTab, css, open_tab }
-import ./steps { cord, eye_moves, figures, row_heads, wind }
+import test_tabs { css, open_tab }
+import ./steps { cord, eye_moves, figures, game_shown, row_heads, wind }
 
 with test_tabs
 
@@ -68,12 +68,6 @@ test "a fresh start can still be undone after another tab has wound another patt
   expect first.is_enabled("Undo")
   first.click("Undo")
   expect figures(first) == "2 of 5, 33%"
-}
-
-// All that a tab shows of its own game, which leaves out the book.
-fn game_shown(tab: BrowserTab) -> (List<Text>, Text, List<Text>) {
-  drawn = if tab.count(css(".cloth")) == 1 { "a cloth" } else { cord(tab) }
-  (tab.texts(css("main")), drawn, tab.texts(css(".tools button:disabled")))
 }
 
 test "nothing that's done to other patterns in another tab disturbs a game" {

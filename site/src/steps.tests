@@ -27,6 +27,12 @@ pub fn caption(tab: BrowserTab) -> Text { tab.texts(css(".caption")).join("") }
 
 pub fn figures(tab: BrowserTab) -> Text { tab.texts(css(".summary dd")).join(", ") }
 
+// All that a tab shows of its own game, which leaves out the book.
+pub fn game_shown(tab: BrowserTab) -> (List<Text>, Text, List<Text>) {
+  drawn = if tab.count(css(".cloth")) == 1 { "a cloth" } else { cord(tab) }
+  (tab.texts(css("main")), drawn, tab.texts(css(".tools button:disabled")))
+}
+
 // Reads a path of fibers back as bands, each with its row and its two ends to the nearest unit.
 pub fn drawn_bands(tab: BrowserTab, selector: Str) -> List<Text> {
   var found = List<Text>()
