@@ -60,7 +60,7 @@ view Tools() {
     <button disabled={play.game.moves.is_empty()} on.click={play.start_over()}>
       <Icon name={icons.rotate_ccw}/>"Start over"
     </button>
-    <button disabled={score.percent(play.game) == 100} on.click={play.ask_for_hint()}>
+    <button disabled={not play.has_hint} on.click={play.ask_for_hint()}>
       <Icon name={icons.lightbulb}/>"Hint"
     </button>
   </div>

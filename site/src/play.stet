@@ -13,6 +13,7 @@ import ./rules/hint { Hint }
 import ./rules/pattern { Pattern }
 import ./rules/peg { Peg, span }
 import ./rules/routes
+import ./rules/score
 import ./rules/winding { Refusal }
 import ./sound
 
@@ -44,6 +45,7 @@ pub live puzzle = @pattern.puzzle()
 pub live frame = @puzzle.solution.frame
 pub live game = Game.replay(@puzzle, @windings.value.get(@pattern.id) else [])
 pub live cloth = if @is_woven { Cloth.weave(@game) } else { none }
+pub live has_hint = score.percent(@game) < 100
 pub live reachable = @game.reachable()
 pub live aim = @reachable.first_where(peg => @pointed_at == peg)
 
@@ -111,6 +113,7 @@ pub fn step_forward() {
 }
 
 pub fn ask_for_hint() {
+  if not @has_hint { return }
   return_to_frame()
   @advice = Hint.find(@game)
 }
