@@ -102,3 +102,28 @@ test "a key does nothing whenever its button is disabled" {
     expect game_shown(tab) == before
   }
 }
+
+const no_way = "The thread can't go that way."
+const all_wound = "Every row is wound. Choose a wound peg to unwind to it."
+
+test "a direction with no peg says so, until the next move" {
+  set_time_limit(120s)
+  tab = open_tab("/")
+  tab.press("w")
+  expect cord(tab) == "" and caption(tab) == no_way
+  tab.press("a")
+  expect cord(tab) == "M0 0L-4 0" and caption(tab).starts_with("Just right.")
+  for key in "c x x x x w".words() { tab.press(key) }
+  expect caption(tab) == all_wound
+}
+
+test "a direction does nothing while a cloth is shown" {
+  set_time_limit(120s)
+  tab = open_tab("/")
+  for key in "x x x x x enter".words() { tab.press(key) }
+  before = game_shown(tab)
+  tab.press("w")
+  expect game_shown(tab) == before
+  tab.click("Back to the frame")
+  expect caption(tab).starts_with("It's wound, though")
+}
