@@ -127,3 +127,28 @@ test "a direction does nothing while a cloth is shown" {
   tab.click("Back to the frame")
   expect caption(tab).starts_with("It's wound, though")
 }
+
+test "at every step of a game, each direction key either winds the thread or says why not" {
+  set_time_limit(240s)
+  tab = open_tab("/?pattern=gentle_i-i-i_Bar")
+
+  // The first game is finished, and the second runs out of thread.
+  (keys, ending) = each(("x x x", "It's wound"), ("a x e e x z z", "There isn't enough thread"))
+  for step in keys.words() { tab.press(step) }
+  expect caption(tab).starts_with(ending)
+  for _ in keys.words() {
+    before = cord(tab)
+    reason = if tab.is_visible("Weave the cloth") { all_wound } else { no_way }
+    for key in "q w e a d z x c".words() {
+      tab.press(key)
+      if cord(tab) == before {
+        expect caption(tab) == reason
+        tab.press("backspace")  // This clears the caption for the next key.
+      }
+
+      tab.press("control+z")
+    }
+
+    tab.press("backspace")
+  }
+}
