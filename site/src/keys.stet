@@ -28,15 +28,10 @@ var listener = shortcuts.Listener()
 
 pub fn press(event: KeyEvent) {
   match @listener.press(event, commands) else return {
-    :go(direction) => go(direction)
+    :go(direction) => play.steer(direction)
     :unwind => play.unwind_last_move()
     :undo => play.step_back()
     :redo => play.step_forward()
     :hint => play.ask_for_hint()
   }
-}
-
-fn go(direction: Direction) {
-  tip = play.game.winding.tip()
-  play.lead(play.reachable.first_where(peg => Direction.between(tip, peg) == direction) else return)
 }

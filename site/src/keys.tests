@@ -10,7 +10,7 @@ test "the first pattern can be wound and woven with the keys alone" {
   expect caption(tab).starts_with("A flawless cloth")
 }
 
-test "a direction with no peg does nothing, and keys undo, redo and ask for a hint" {
+test "a direction with no peg winds nothing, and keys undo, redo and ask for a hint" {
   set_time_limit(120s)
   tab = open_tab("/")
   for key in ["w", "a", "c", "control+z"] { tab.press(key) }

@@ -8,6 +8,7 @@ import ./preferences
 import ./rules/book
 import ./rules/cloth { Cloth }
 import ./rules/design
+import ./rules/direction { Direction }
 import ./rules/game { Game }
 import ./rules/hint { Hint }
 import ./rules/pattern { Pattern }
@@ -94,6 +95,17 @@ pub fn lead(peg: Peg) {
   }
 
   change_to(@game.moves + [peg])
+}
+
+// Leads the thread to the ringed peg that lies in a direction, or says why it can't.
+pub fn steer(direction: Direction) {
+  if @cloth is not none { return }
+  tip = @game.winding.tip()
+  if @reachable.first_where(it => Direction.between(tip, it) == direction) is some(peg) {
+    lead(peg)
+  } else {
+    @refusal = if @game.winding.is_finished() { :finished } else { :no_way }
+  }
 }
 
 pub fn unwind_last_move() {

@@ -16,6 +16,7 @@ pub table refusal(reason: Refusal) -> Str {
   :taken         => "That peg already holds the thread."
   :blocked       => "Another peg is in the way."
   :out_of_thread => "There isn't enough thread left for that."
+  :no_way        => "The thread can't go that way."
 }
 
 // Names the move to a peg that the thread can reach.
