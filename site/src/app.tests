@@ -84,6 +84,14 @@ test "the page talks a player through a whole winding" {
   expect caption(tab).starts_with("Every band is in its place.") and figures(tab) == "5 of 5, 100%"
 }
 
+// Trying every route would take minutes here, so the time limit is part of the test.
+test "the caption keeps up on a crowded frame, however much thread is to be made up" {
+  set_time_limit(120s)
+  tab = open_tab("/?pattern=knotty_i-o-m-m-o-.-i-.-m-.-o-o-m_Crowded")
+  for _ in 0..12 { tab.press("x") }
+  expect caption(tab) == "The free pegs can't make 245. Unwind, or let it blur."
+}
+
 test "a last row that's 4 early leaves 59 of 67 counted units right" {
   set_time_limit(120s)
   tab = open_tab("/")

@@ -5,6 +5,7 @@ import ./rules/hint { Hint }
 import ./rules/peg { Peg, span }
 import ./rules/routes
 import ./rules/score
+import ./rules/sweep
 import ./rules/winding { Refusal }
 
 const how_to_unwind = "Choose a wound peg to unwind to it."
@@ -55,6 +56,12 @@ pub fn progress(game: Game, is_by_eye: Bool = false) -> Text {
     "Even the shortest way into row {row + 1} is now {drift} too long. Unwind, or let it blur."
   } else if drift == 0 and route.size == 1 {
     "Just right. Lead the thread to the gold peg, and across row {row + 1}."
+  } else if not sweep.can_arrive_at(game.winding, game.puzzle.solution.starts[row]) {
+    if score.is_lined_up(direct, row) {
+      "The free pegs can't make {game.slack()}, but the shortest way still lines up row {row + 1}."
+    } else {
+      "The free pegs can't make {game.slack()}. Unwind, or let it blur."
+    }
   } else if game.moves.is_empty() {
     "Lead the thread by the ringed pegs, and reach the gold one in exactly {game.slack()}."
   } else {

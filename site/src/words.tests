@@ -1,4 +1,5 @@
 import random
+import ./rules/book
 import ./rules/design
 import ./rules/dyer { Difficulty }
 import ./rules/samples { at, drawn, played }
@@ -37,6 +38,20 @@ test "a long way into a blank row isn't said to blur it" {
   expect advice(game, :unwind_to(at(0, 3))).starts_with("Some turn won't match the dyer's")
 }
 
+test "a length that the free pegs can't make isn't asked for" {
+  tulip = book.find("tulip") else panic("it isn't in the book")
+  game = Game.replay(tulip.puzzle(), [at(-4, 3), at(-4, 6), at(0, 3), at(37, 6), at(33, 6)])
+  expect progress(game) == "The free pegs can't make 17. Unwind, or let it blur."
+  expect progress(game, is_by_eye: true).starts_with("Take detours until row 3 lies true")
+}
+
+test "a blank row isn't said to blur, even if its length can't be made" {
+  gap = design.from_id("gentle_i-.-m_Gap") else panic("it was refused")
+  game = Game.replay(gap.puzzle(), [at(0, 3)])
+  expect progress(game) == "The free pegs can't make 19, but the shortest way still lines up row 2."
+  expect score.is_lined_up(game.after([at(3, 6)]), 1)
+}
+
 type Columns = Int where 1 <= it <= design.grid_size
 
 test "what the caption foretells of a row comes true" (
@@ -49,12 +64,13 @@ test "what the caption foretells of a row comes true" (
   while rng.choice(game.reachable()) is some(peg) {
     (said, row) = (progress(game), game.winding.next_row())
     direct = game.after(routes.shortest(game.winding) else [])
+    exact = routes.arriving_at(game.winding, game.winding.used() + game.slack())
+    if said.contains("can't make") { expect exact.is_empty() }
     if said.lower_ascii().contains("unwind") {
       expect not score.is_lined_up(direct, row)
     } else if said.contains("in exactly {game.slack()}") {
-      for route in routes.arriving_at(game.winding, game.winding.used() + game.slack()) {
-        expect score.is_lined_up(game.after(route), row)
-      }
+      expect not exact.is_empty()
+      for route in exact { expect score.is_lined_up(game.after(route), row) }
     } else {
       expect score.is_lined_up(direct, row)
     }
