@@ -2,7 +2,7 @@
 import ../drawing/shapes { Strokes }
 import ../drawing/turns
 import ../play
-import ../rules/peg { Peg, span }
+import ../rules/peg { Peg, column_gap, row_gap, span }
 import ./hand
 
 pub view Cords() {
@@ -28,12 +28,23 @@ pub view Cords() {
 }
 
 view Length(from: Peg, to: Peg) {
-  // Two pegs of one column can be too close to fit a number between, so it goes beside the line.
-  live shift = if from.x != to.x { 0.0 } else if to.x <= 0 { -0.95 } else { 0.95 }
+  live shift = if from.x == to.x { room_beside(from, to) } else { 0.0 }
 
   length = span(from, to) else return
 
   <text class="length" x={F64(from.x + to.x) / 2.0 + @shift} y={F64(from.y + to.y) / 2.0}>
     "{length}"
   </text>
+}
+
+// Two pegs of one column leave little room for a number between them, so it goes beside the line.
+// But next to a slant's 5 it would read as one number, so between two slants it stays on the line.
+fn room_beside(from: Peg, to: Peg) -> F64 {
+  outward = if to.x <= 0 { -1 } else { 1 }
+  y = from.y + (to.y - from.y).clamp(-row_gap, row_gap)
+  for way in [outward, -outward] {
+    if not play.reachable.has(Peg { x: from.x + way * column_gap, y }) { return 0.95 * F64(way) }
+  }
+
+  0.0
 }
