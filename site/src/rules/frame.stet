@@ -25,6 +25,11 @@ pub fn Frame.exit(self, row: Int) -> Peg {
   Peg { x: if starting_side(row) == :left { @width } else { 0 }, y: row_y(row) }
 }
 
+// A turn is the way into a row, from the knot or the end of the row before.
+pub fn Frame.turn_start(self, row: Int) -> Peg {
+  if row == 0 { knot } else { @exit(row - 1) }
+}
+
 // How many units of a row's strand come before the one that lies at x.
 pub fn Frame.units_before(self, row: Int, x: Int) -> Int {
   if starting_side(row) == :left { x } else { @width - 1 - x }

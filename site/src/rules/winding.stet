@@ -136,13 +136,17 @@ pub spec fn Winding.allows(self, peg: Peg) -> Bool {
 pub fn Winding.refusal(self, peg: Peg) -> Refusal? {
   claim (result is none) == @allows(peg)
 
-  tip = @tip()
   if @is_finished() { return :finished }
-  if peg != @goal() and not @frame.is_beside(@next_row(), peg) { return :out_of_turn }
-  if peg != @goal() and not @frame.side_pegs.has(peg) { return :out_of_turn }
+  refusal_in_turn(@frame, @next_row(), @tip(), peg, @holds(peg))
+}
+
+// Thread and chalk both go by this, on their way into a row.
+pub fn refusal_in_turn(frame: Frame, row: Int, tip: Peg, peg: Peg, is_taken: Bool) -> Refusal? {
+  if peg != frame.entry(row) and not frame.is_beside(row, peg) { return :out_of_turn }
+  if peg != frame.entry(row) and not frame.side_pegs.has(peg) { return :out_of_turn }
   if span(tip, peg) is none { return :crooked }
-  if @holds(peg) { return :taken }
-  if @frame.side_pegs.any(other => other.is_between(tip, peg)) { return :blocked }
+  if is_taken { return :taken }
+  if frame.side_pegs.any(other => other.is_between(tip, peg)) { return :blocked }
   none
 }
 
