@@ -123,6 +123,14 @@ pub fn Winding.is_finished(self) -> Bool { @starts.size == @frame.row_count }
 
 pub fn Winding.holds(self, peg: Peg) -> Bool { @stops.any(stop => stop.peg == peg) }
 
+// The pegs that the thread has been led to on its way into a row, including the row's first.
+pub fn Winding.turn(self, row: Int) -> List<Peg> {
+  if row > @next_row() { return [] }
+  from = if row == 0 { 0 } else { @starts[row - 1] + @frame.width }
+  to = @starts.get(row) else @used()
+  @stops.filter(stop => from < stop.along <= to).map(stop => stop.peg)
+}
+
 // The thread may go to the next row's first peg or one beside that, if it's free and in sight.
 pub spec fn Winding.allows(self, peg: Peg) -> Bool {
   row = @starts.size
