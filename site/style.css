@@ -10,6 +10,7 @@
   --ecru: #efe4cb;
   --tray-height: 4.6rem;
   --gold: #f2c35b;
+  --chalk: #a9d6ff;
 }
 
 h2 { font-family: var(--font-heading) }

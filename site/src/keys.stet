@@ -3,7 +3,7 @@ import widgets/shortcuts { Command }
 import ./play
 import ./rules/direction { Direction }
 
-pub type Deed = go(Direction) | unwind | undo | redo | hint
+pub type Deed = go(Direction) | unwind | undo | redo | hint | chalk
 
 pub const commands: List<Command<Deed>> = [
   steer(:up_left, "q"),
@@ -18,6 +18,7 @@ pub const commands: List<Command<Deed>> = [
   Command { id: Deed.undo, label: "Undo", keys: "mod+z" },
   Command { id: Deed.redo, label: "Redo", keys: "mod+shift+z" },
   Command { id: Deed.hint, label: "Hint", keys: "h" },
+  Command { id: Deed.chalk, label: "Chalk", keys: "s" },
 ]
 
 fn steer(direction: Direction, take keys: shortcuts.Keys) -> Command<Deed> {
@@ -33,5 +34,6 @@ pub fn press(event: KeyEvent) {
     :undo => play.step_back()
     :redo => play.step_forward()
     :hint => play.ask_for_hint()
+    :chalk => play.toggle_chalking()
   }
 }

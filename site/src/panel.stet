@@ -51,13 +51,20 @@ action copy_link() {
 
 view Tools() {
   <div class="tools">
+    <button
+      disabled={not play.can_chalk}
+      aria-pressed={play.is_chalking}
+      on.click={play.toggle_chalking()}
+    >
+      <Icon name={icons.pencil}/>"Chalk"
+    </button>
     <button disabled={not play.history.can_undo()} on.click={play.step_back()}>
       <Icon name={icons.undo_2}/>"Undo"
     </button>
     <button disabled={not play.history.can_redo()} on.click={play.step_forward()}>
       <Icon name={icons.redo_2}/>"Redo"
     </button>
-    <button disabled={play.game.moves.is_empty()} on.click={play.start_over()}>
+    <button disabled={play.plan.is_bare()} on.click={play.start_over()}>
       <Icon name={icons.rotate_ccw}/>"Start over"
     </button>
     <button disabled={not play.has_hint} on.click={play.ask_for_hint()}>

@@ -1,5 +1,6 @@
-// The state of the game that's on the frame. Only the moves are stored, and the rules work out
-// everything else from them, so no handler can put the thread in a state that they don't allow.
+// The state of the game that's on the frame. Only the pegs that were chosen are stored, and the
+// rules work out everything else from them, so no handler can put the thread or the chalk in a
+// state that they don't allow.
 import router
 import storage
 import extra/undo
@@ -11,8 +12,10 @@ import ./rules/design
 import ./rules/direction { Direction }
 import ./rules/game { Game }
 import ./rules/hint { Hint }
+import ./rules/line { Line }
 import ./rules/pattern { Pattern }
 import ./rules/peg { Peg, span }
+import ./rules/plan { Plan }
 import ./rules/routes
 import ./rules/score
 import ./rules/winding { Refusal }
@@ -22,10 +25,20 @@ import ./sound
 live windings =
   storage.slot("windings", Map<Text, List<Peg>>(), on.outside_change: follow_other_tab())
 
-pub var history = undo.History<List<Peg>>.new()
+// So is the chalk, with a list of pegs for each row.
+live chalkings =
+  storage.slot("chalk", Map<Text, List<List<Peg>>>(), on.outside_change: follow_other_tab())
 
-// The moves as this tab left them, by which it tells whether another has changed them.
-var last_shown = List<Peg>()
+// All that's saved of one pattern, which is also what Undo brings back.
+pub data Work { moves: List<Peg>, chalk: List<List<Peg>> }
+
+pub var history = undo.History<Work>.new()
+
+// The work as this tab left it, by which it tells whether another has changed it.
+var last_shown = Work { moves: [], chalk: [] }
+
+// This is none unless someone is chalking.
+var selected_row: Int? = none
 
 // This is the peg that has the pointer or the focus.
 var pointed_at: Peg? = none
@@ -47,13 +60,24 @@ pub live frame = @puzzle.solution.frame
 pub live game = Game.replay(@puzzle, @windings.value.get(@pattern.id) else [])
 pub live cloth = if @is_woven { Cloth.weave(@game) } else { none }
 pub live has_hint = score.percent(@game) < 100
-pub live reachable = @game.reachable()
+pub live plan = Plan(@game, @chalkings.value.get(@pattern.id) else [])
+pub live can_chalk = not @game.winding.is_finished()
+pub live selected_line = if @selected_row is some(row) { @plan.lines.get(row) } else { none }
+pub live is_chalking = @selected_line is not none
+
+// The next move is from the end of the selected line, if there is one, and otherwise of the thread.
+pub live tip = @selected_line?.tip() else @game.winding.tip()
+pub live reachable = @selected_line?.reachable() else @game.reachable()
 pub live aim = @reachable.first_where(peg => @pointed_at == peg)
 
 // Where the rest of the thread would fall if it went to the peg that's aimed at, and then took no
 // more detours.
 pub live outlook = routes.finished_directly(
-  if @aim is some(peg) { routes.led_to(@game.winding, peg) } else { @game.winding }
+  if not @is_chalking and @aim is some(peg) {
+    routes.led_to(@game.winding, peg)
+  } else {
+    @game.winding
+  }
 )
 
 task follow_pattern {
@@ -62,16 +86,25 @@ task follow_pattern {
   forget_session()
 }
 
-// Every pattern's moves are in one slot, so a change there may have nothing to do with this game.
+// Every pattern shares the slots, so a change there may have nothing to do with this game.
 fn follow_other_tab() {
-  if @game.moves != @last_shown { forget_session() }
+  if @game.moves != @last_shown.moves {
+    forget_session()
+  } else if work_in(@plan) != @last_shown {
+    forget_steps()
+  }
 }
 
 // Drops whatever belonged to the winding that was on the frame before.
 fn forget_session() {
-  @history.clear()
-  @last_shown = @game.moves
+  forget_steps()
+  @selected_row = none
   return_to_frame()
+}
+
+fn forget_steps() {
+  @history.clear()
+  @last_shown = work_in(@plan)
 }
 
 // Adds a pattern to the person's own, and puts it on the frame.
@@ -82,9 +115,45 @@ pub fn open(own: Pattern) {
 
 pub fn point_at(peg: Peg?) { @pointed_at = peg }
 
-// Leads the thread to a free peg, or unwinds it to one that holds it.
+// Leads the thread to a free peg, or unwinds it to one that holds it, and likewise for chalk.
 pub fn choose(peg: Peg) {
-  if @game.winding.holds(peg) { change_to(@game.moves_up_to(peg)) } else { lead(peg) }
+  if @selected_line is some(line) {
+    choose_in_chalk(line, peg)
+  } else if @game.winding.holds(peg) {
+    wind_to(@game.moves_up_to(peg))
+  } else {
+    lead(peg)
+  }
+}
+
+fn choose_in_chalk(line: Line, peg: Peg) {
+  if row_to_select(peg) is some(row) {
+    select(row)
+  } else if line.holds(peg) {
+    change_to(@plan.with_line(line.row, line.pegs_up_to(peg)))
+  } else if line.refusal(peg) is some(reason) {
+    @refusal = reason
+  } else {
+    change_to(@plan.with_line(line.row, line.pegs + [peg]))
+  }
+}
+
+// While one row is selected, the first peg of any other that's unwound selects that.
+pub fn row_to_select(peg: Peg) -> Int? {
+  selected = try @selected_row
+  unwound = @plan.lines[@game.winding.next_row()..]
+  unwound.first_where(line => line.row != selected and line.goal() == peg)?.row
+}
+
+pub fn toggle_chalking() {
+  if @can_chalk {
+    select(if @is_chalking { none } else { @game.winding.next_row() })
+  }
+}
+
+fn select(row: Int?) {
+  @selected_row = row
+  return_to_frame()
 }
 
 pub fn lead(peg: Peg) {
@@ -94,39 +163,45 @@ pub fn lead(peg: Peg) {
     sound.pluck(length)
   }
 
-  change_to(@game.moves + [peg])
+  wind_to(@game.moves + [peg])
 }
 
-// Leads the thread to the ringed peg that lies in a direction, or says why it can't.
+// Chooses the ringed peg that lies in a direction, or says why it can't.
 pub fn steer(direction: Direction) {
   if @cloth is not none { return }
-  tip = @game.winding.tip()
-  if @reachable.first_where(it => Direction.between(tip, it) == direction) is some(peg) {
-    lead(peg)
+  if @reachable.first_where(it => Direction.between(@tip, it) == direction) is some(peg) {
+    choose(peg)
   } else {
     @refusal = if @game.winding.is_finished() { :finished } else { :no_way }
   }
 }
 
 pub fn unwind_last_move() {
-  if not @game.moves.is_empty() { change_to(@game.moves[..@game.moves.size - 1]) }
+  pegs = @selected_line?.pegs else @game.moves
+  if pegs.is_empty() { return }
+  kept = pegs[..pegs.size - 1]
+  if @selected_line is some(line) {
+    change_to(@plan.with_line(line.row, kept))
+  } else {
+    wind_to(kept)
+  }
 }
 
-pub fn start_over() { change_to([]) }
+pub fn start_over() { change_to(Plan(Game(@puzzle), [])) }
 
 pub fn step_back() {
-  var wound = @game.moves
-  if @history.undo(edit wound) { show(wound) }
+  var work = work_in(@plan)
+  if @history.undo(edit work) { show(work) }
 }
 
 pub fn step_forward() {
-  var wound = @game.moves
-  if @history.redo(edit wound) { show(wound) }
+  var work = work_in(@plan)
+  if @history.redo(edit work) { show(work) }
 }
 
 pub fn ask_for_hint() {
   if not @has_hint { return }
-  return_to_frame()
+  select(none)
   @advice = Hint.find(@game)
 }
 
@@ -143,15 +218,24 @@ pub fn return_to_frame() {
   @pointed_at = none
 }
 
+fn work_in(given: Plan) -> Work { Work { moves: given.game.moves, chalk: given.chalk() } }
+
+fn wind_to(moves: [Peg]) { change_to(@plan.with_thread(Game.replay(@puzzle, moves))) }
+
 // Makes a change that Undo can take back.
-fn change_to(take wound: List<Peg>) {
-  if wound != @game.moves { @history.record(@game.moves) }
-  show(wound)
+fn change_to(next: Plan) {
+  (before, work) = (work_in(@plan), work_in(next))
+  if work != before { @history.record(before) }
+  show(work)
 }
 
-fn show(take wound: List<Peg>) {
-  id = @pattern.id
-  @windings.change(it => it[id] = copy wound)
-  @last_shown = wound
+fn show(take work: Work) {
+  (id, has_moved) = (@pattern.id, work.moves != @game.moves)
+  if has_moved { @selected_row = none }
+
+  // Chalk alone leaves the saved thread as it is, though it puts a linked pattern in the book.
+  @windings.change(it => if has_moved or not it.has(id) { it[id] = copy work.moves })
+  @chalkings.change(it => it[id] = copy work.chalk)
+  @last_shown = work
   return_to_frame()
 }

@@ -23,6 +23,17 @@ pub fn row_heads(tab: BrowserTab) -> Text { tab.texts(css(".row-head text")).joi
 // The path of the thread that's on the side pegs.
 pub fn cord(tab: BrowserTab) -> Text { tab.attribute(css(".twist"), "d") else "" }
 
+// Each chalk line that's drawn, as its row's number and the pegs that it goes through.
+pub fn chalk(tab: BrowserTab) -> List<Text> {
+  var lines = List<Text>()
+  for row in 0..13 {
+    dots = css(".chalk.for-row-{row} .dots")
+    if tab.count(dots) == 1 { lines.push("{row + 1}: {tab.attribute(dots, "d") else ""}") }
+  }
+
+  lines
+}
+
 pub fn caption(tab: BrowserTab) -> Text { tab.texts(css(".caption")).join("") }
 
 pub fn figures(tab: BrowserTab) -> Text { tab.texts(css(".summary dd")).join(", ") }

@@ -2,6 +2,7 @@
 import ./rules/direction { Direction }
 import ./rules/game { Game }
 import ./rules/hint { Hint }
+import ./rules/line { Line }
 import ./rules/peg { Peg, span }
 import ./rules/routes
 import ./rules/score
@@ -23,10 +24,25 @@ pub table refusal(reason: Refusal) -> Str {
 // Names the move to a peg that the thread can reach.
 pub fn move(game: Game, peg: Peg) -> Text {
   winding = game.winding
-  direction = Direction.between(winding.tip(), peg) else return ""
-  length = span(winding.tip(), peg) else return ""
   crossing = if peg == winding.goal() { ", and across row {winding.next_row() + 1}" } else { "" }
-  "{direction.label} {length}{crossing}"
+  "{step(winding.tip(), peg)}{crossing}"
+}
+
+// Names the move to a peg that a line can reach.
+pub fn chalk_move(line: Line, peg: Peg) -> Text {
+  arrival = if peg == line.goal() { ", to row {line.row + 1}" } else { "" }
+  "Chalk {step(line.tip(), peg).lower_ascii()}{arrival}"
+}
+
+fn step(from: Peg, to: Peg) -> Text {
+  direction = Direction.between(from, to) else return ""
+  length = span(from, to) else return ""
+  "{direction.label} {length}"
+}
+
+pub fn chalked(game: Game, line: Line, is_by_eye: Bool) -> Text {
+  wanted = if is_by_eye { "" } else { " of {game.puzzle.turn_length(line.row)}" }
+  "Row {line.row + 1}: {line.length()} chalked{wanted}."
 }
 
 pub fn advice(game: Game, given: Hint) -> Text {

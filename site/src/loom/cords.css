@@ -2,6 +2,8 @@ path { fill: none }
 
 .guide { stroke: var(--gold); stroke-width: 0.09; opacity: 0.6 }
 .guide.aimed { stroke: var(--ecru); stroke-width: 0.5; opacity: 0.9 }
+.guide.chalking { stroke: var(--chalk) }
+.guide.chalking.aimed { stroke-width: 0.2 }
 .outlook { stroke: var(--ecru); stroke-width: 0.22; stroke-dasharray: 0.3 0.2; opacity: 0.7 }
 .in-hand { stroke: var(--ecru); stroke-width: 0.5; stroke-linecap: round }
 .shadow { stroke: #0006; stroke-width: 0.7; translate: 0.1px 0.2px }

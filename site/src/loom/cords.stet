@@ -3,6 +3,7 @@ import ../drawing/shapes { Strokes }
 import ../drawing/turns
 import ../play
 import ../rules/peg { Peg, column_gap, row_gap, span }
+import ./chalk { Chalk }
 import ./hand
 
 pub view Cords() {
@@ -12,19 +13,21 @@ pub view Cords() {
     <path
       class="guide"
       class.aimed={play.aim == peg}
-      d="M{@winding.tip().x} {@winding.tip().y}L{peg.x} {peg.y}"
+      class.chalking={play.is_chalking}
+      d="M{play.tip.x} {play.tip.y}L{peg.x} {peg.y}"
     />
   }
   if play.outlook is some(outlook) {
     <path class="outlook" d={turns.outline(outlook, @winding.used())}/>
   }
-  if hand.position is some(end) and not @winding.is_finished() {
+  if hand.position is some(end) and not @winding.is_finished() and not play.is_chalking {
     <path class="in-hand" d="M{@winding.tip().x} {@winding.tip().y}L{end.x} {end.y}"/>
   }
   <path class="shadow" d={turns.outline(@winding, 0)}/>
   <Strokes strokes={turns.cord(@winding, play.puzzle.thread)}/>
   <path class="twist" d={turns.outline(@winding, 0)}/>
-  for peg in play.reachable key (peg.x, peg.y) { <Length from={@winding.tip()} to={peg}/> }
+  <Chalk/>
+  for peg in play.reachable key (peg.x, peg.y) { <Length from={play.tip} to={peg}/> }
 }
 
 view Length(from: Peg, to: Peg) {

@@ -1,5 +1,5 @@
 // Dragging the thread. It catches on each peg that it's pulled over, and comes off again if it's
-// pulled back to the peg before.
+// pulled back to the peg before. While someone is chalking, a drag only holds the frame still.
 import ../play
 import ../rules/peg { Peg }
 import ./board { Point }
@@ -37,10 +37,11 @@ pub fn move(point: Point, event: PointerEvent) {
   if not @was_dragged {
     if held.pressed_at.distance(on_screen(event)) < click_slop { return }
     @was_dragged = true
-    play.choose(held.peg)
+    if not play.is_chalking { play.choose(held.peg) }
   }
 
   @position = point
+  if play.is_chalking { return }
   if peg_near(point, catch_radius) is some(peg) {
     play.lead(peg)
   } else if previous_peg() is some(peg) and point.distance_to(peg) < catch_radius {
@@ -52,7 +53,12 @@ pub fn move(point: Point, event: PointerEvent) {
 
 pub fn release(event: PointerEvent) {
   if @grip?.pointer != event.id { return }
-  if @position is some(point) and peg_near(point, drop_radius) is some(peg) { play.lead(peg) }
+  if not play.is_chalking
+      and @position is some(point)
+      and peg_near(point, drop_radius) is some(peg) {
+    play.lead(peg)
+  }
+
   cancel()
 }
 

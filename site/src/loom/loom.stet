@@ -22,6 +22,8 @@ pub view Loom() {
       {words.refusal(reason)}
     } else if play.advice is some(hint) {
       {words.advice(play.game, hint)}
+    } else if play.selected_line is some(line) {
+      {words.chalked(play.game, line, preferences.is_by_eye)}
     } else {
       {@progress}
     }
@@ -76,8 +78,10 @@ view PegFrame() {
   </div>
 }
 
-// A phone has room for one side. That's the one being wound, unless a hint points to the other.
+// A phone has room for one side. That's the one being wound, unless the chalk or a hint is on the
+// other.
 fn side_to_show() -> Side {
+  if play.selected_line is some(line) { return starting_side(line.row) }
   if play.advice?.peg() is some(peg) {
     if peg.x < 0 { return :left }
     if peg.x > play.frame.width { return :right }

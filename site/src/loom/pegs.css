@@ -1,5 +1,5 @@
 .peg { outline: none; -webkit-tap-highlight-color: transparent }
-.peg.reachable, .peg.held { cursor: pointer }
+.peg.reachable, .peg.held, .peg.selectable { cursor: pointer }
 .target { fill: transparent }
 .shadow { fill: #0007 }
 
@@ -7,8 +7,9 @@
 
 .halo { fill: transparent; stroke: transparent; stroke-width: 0.12; transition: all 0.2s }
 .reachable .halo { fill: #f2c35b2e; stroke: var(--gold) }
-.held:hover .halo { stroke: var(--ecru) }
-.reachable:hover .halo, .peg:focus-visible .halo { stroke: white; stroke-width: 0.25 }
+.reachable.chalking .halo { fill: #a9d6ff2e; stroke: var(--chalk) }
+.held:hover .halo, .selectable:hover .halo { stroke: var(--ecru) }
+.peg.reachable:hover .halo, .peg:focus-visible .halo { stroke: white; stroke-width: 0.25 }
 
 .row-head circle { fill: #5b4130; stroke: #b98d5c; stroke-width: 0.12; transition: fill 0.3s }
 .row-head text { fill: var(--ecru); font-size: 1.5px; font-weight: 700; text-anchor: middle; translate: 0 0.52px }
@@ -17,6 +18,9 @@
 .row-head.lined_up circle { fill: #3d7a58; stroke: var(--ecru) }
 .row-head.adrift circle { fill: #a8402f; stroke: var(--ecru) }
 .row-head.lined_up, .row-head.adrift { scale: 0.75 }
+
+.selected { fill: none; stroke: var(--chalk); stroke-width: 0.28; filter: drop-shadow(0 0 0.15px #000); pointer-events: none }
+.chalk-tip { fill: var(--chalk); stroke: var(--walnut); stroke-width: 0.12 }
 
 .beacon { fill: #7fe0ff55; stroke: #7fe0ff; stroke-width: 0.25; pointer-events: none; animation: flash 0.6s infinite alternate }
 

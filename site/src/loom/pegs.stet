@@ -23,26 +23,21 @@ pub view Pegs() {
 // The empty move handler makes a pressed peg follow the pointer, even outside the frame.
 view PegButton(peg: Peg, row: Int? = none) {
   live is_reachable = play.reachable.has(peg)
-  live is_held = play.game.winding.holds(peg)
+  live is_held = play.selected_line?.holds(peg) else play.game.winding.holds(peg)
+  live is_selectable = play.row_to_select(peg) is not none
   live is_hinted = play.advice?.peg() == peg
 
   <g
     class="peg"
     class.reachable={@is_reachable}
     class.held={@is_held}
+    class.selectable={@is_selectable}
     class.tip={peg == play.game.winding.tip()}
+    class.chalking={play.is_chalking}
     transform="translate({peg.x} {peg.y})"
     role="button"
-    tabindex={if @is_reachable or @is_hinted { 0 } else { -1 }}
-    aria-label={
-      if @is_reachable {
-        words.move(play.game, peg)
-      } else if @is_held {
-        "Unwind to here"
-      } else {
-        "Out of reach"
-      }
-    }
+    tabindex={if @is_reachable or @is_hinted or @is_selectable { 0 } else { -1 }}
+    aria-label={label(peg)}
     on.pointerdown={hand.press(peg, event)}
     on.pointermove={}
     on.click={hand.click(peg, event)}
@@ -56,13 +51,34 @@ view PegButton(peg: Peg, row: Int? = none) {
     <rect class="target" x="-2" y="-1.5" width="4" height="3"/>
     <circle class="halo" r={if row is none { 1.1 } else { 1.5 }}/>
     if @is_hinted { <circle class="beacon" r="1.7"/> }
+    if play.selected_line is some(line) {
+      if peg == line.goal() {
+        <rect class="selected" x="-1.7" y="-1.7" width="3.4" height="3.4" rx="0.5"/>
+      }
+    }
     if row is some(number) {
       <RowHead row={number}/>
     } else {
       <circle class="shadow" cx="0.12" cy="0.2" r="0.8"/>
       <circle class="head" r="0.75" fill="url(#wood)"/>
+      if play.is_chalking and peg == play.tip { <circle class="chalk-tip" r="0.5"/> }
     }
   </g>
+}
+
+// What choosing a peg would do.
+fn label(peg: Peg) -> Text {
+  if play.selected_line is some(line) {
+    if play.reachable.has(peg) { return words.chalk_move(line, peg) }
+    if play.row_to_select(peg) is some(row) { return "Chalk row {row + 1}" }
+    if peg == line.start() { return "Rub out the line" }
+    if line.holds(peg) { return "Cut the line back to here" }
+  } else {
+    if play.reachable.has(peg) { return words.move(play.game, peg) }
+    if play.game.winding.holds(peg) { return "Unwind to here" }
+  }
+
+  "Out of reach"
 }
 
 type RowState = later | next | lined_up | adrift
