@@ -3,7 +3,7 @@ import widgets/shortcuts { Command }
 import ./play
 import ./rules/direction { Direction }
 
-pub type Deed = go(Direction) | unwind | undo | redo | hint | chalk
+pub type Deed = go(Direction) | unwind | undo | redo | hint | chalk | follow
 
 pub const commands: List<Command<Deed>> = [
   steer(:up_left, "q"),
@@ -19,6 +19,7 @@ pub const commands: List<Command<Deed>> = [
   Command { id: Deed.redo, label: "Redo", keys: "mod+shift+z" },
   Command { id: Deed.hint, label: "Hint", keys: "h" },
   Command { id: Deed.chalk, label: "Chalk", keys: "s" },
+  Command { id: Deed.follow, label: "Follow the chalk", keys: "f" },
 ]
 
 fn steer(direction: Direction, take keys: shortcuts.Keys) -> Command<Deed> {
@@ -35,5 +36,6 @@ pub fn press(event: KeyEvent) {
     :redo => play.step_forward()
     :hint => play.ask_for_hint()
     :chalk => play.toggle_chalking()
+    :follow => play.follow_chalk()
   }
 }

@@ -97,7 +97,13 @@ test "a key does nothing whenever its button is disabled" {
   // A refusal would be lost if a key so much as tidied the frame.
   if tab.count(css("#frame")) == 1 { wind(tab, [(-8, 3)]) }
   before = game_shown(tab)
-  for (button, key) in [("Undo", "control+z"), ("Redo", "control+shift+z"), ("Hint", "h")] {
+  for (button, key) in [
+    ("Undo", "control+z"),
+    ("Redo", "control+shift+z"),
+    ("Hint", "h"),
+    ("Chalk", "s"),
+    ("Follow the chalk", "f"),
+  ] {
     if tab.is_disabled(button) { tab.press(key) }
     expect game_shown(tab) == before
   }

@@ -58,6 +58,9 @@ view Tools() {
     >
       <Icon name={icons.pencil}/>"Chalk"
     </button>
+    <button disabled={not play.plan.can_follow()} on.click={play.follow_chalk()}>
+      <Icon name={icons.route}/>"Follow the chalk"
+    </button>
     <button disabled={not play.history.can_undo()} on.click={play.step_back()}>
       <Icon name={icons.undo_2}/>"Undo"
     </button>

@@ -187,6 +187,10 @@ pub fn unwind_last_move() {
   }
 }
 
+pub fn follow_chalk() {
+  if @plan.can_follow() { change_to(@plan.followed()) }
+}
+
 pub fn start_over() { change_to(Plan(Game(@puzzle), [])) }
 
 pub fn step_back() {

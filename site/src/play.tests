@@ -29,6 +29,20 @@ const eye_lines: List<Text> = [
   "5: M0 12L-4 15L-4 18L0 15",
 ]
 
+// Tulip's first three turns are chalked, and the first and the third share a peg.
+fn chalk_three_turns() -> BrowserTab {
+  tab = chalk_third_turn()
+  wind(tab, [(0, 3), (-4, 3), (-4, 6), (0, 3), (33, 6), (37, 6), (33, 6)])
+  tab
+}
+
+const three_lines: List<Text> = ["1: M0 0L-4 3L-4 6L0 3", "2: M33 3L37 6L33 6", third_line]
+
+fn clashes_only_at(tab: BrowserTab, x: Int, y: Int) -> Bool {
+  marked = css(".peg:has(.clash)")
+  tab.count(marked) == 1 and tab.attribute(marked, "transform") == "translate({x} {y})"
+}
+
 fn is_chalk_on(tab: BrowserTab) -> Bool { tab.attribute("Chalk", "aria-pressed") == "true" }
 
 test "a later turn is chalked peg by peg, with the thread's refusals, and moves no thread" {
@@ -59,6 +73,7 @@ test "a later turn is chalked peg by peg, with the thread's refusals, and moves 
   expect caption(tab) == "Row 3: 17 chalked of 17." and chalk(tab) == [third_line]
   expect tab.count(css(".reachable")) == 0 and cord(tab) == ""
   expect figures(tab) == "0 of 9, 0%" and tab.is_visible("433 of 433 left")
+  expect tab.is_disabled("Follow the chalk")
 }
 
 test "a line is in a second tab and outlasts a reload, and another pattern has none" {
@@ -137,6 +152,76 @@ test "the rows that are unwound leave their turns in chalk" {
     tab.press_in("Chalk row {row}", "enter")
     expect caption(tab) == "Row {row}: {length} chalked of {length}."
   }
+}
+
+test "following the chalk stops at a peg that's taken, and is one step for Undo" {
+  set_time_limit(120s)
+  tab = chalk_three_turns()
+  expect chalk(tab) == three_lines and clashes_only_at(tab, -4, 6)
+  tab.click("Follow the chalk")
+  expect not is_chalk_on(tab)
+    and figures(tab) == "2 of 9, 17%"
+    and tab.is_visible("345 of 433 left")
+  expect chalk(tab) == [third_line] and clashes_only_at(tab, -4, 6)
+  expect tab.attribute(peg(-4, 6), "aria-label") == "Unwind to here. It clashes"
+  expect tab.is_disabled("Follow the chalk")
+  expect caption(tab) == "The free pegs can't make 17. Unwind, or let it blur."
+  followed = game_shown(tab)
+  tab.click("Undo")
+  expect cord(tab) == "" and chalk(tab) == three_lines
+  tab.click("Redo")
+  expect game_shown(tab) == followed and chalk(tab) == [third_line]
+}
+
+test "a thread that has left its line can't follow it, but can follow the next row's" {
+  set_time_limit(120s)
+  tab = chalk_three_turns()
+  tab.click("Follow the chalk")
+  wind(tab, [(-4, 3)])
+  expect chalk(tab) == three_lines
+  wind(tab, [(-4, 0)])
+  before = game_shown(tab)
+  tab.press("f")
+  expect tab.is_disabled("Follow the chalk") and game_shown(tab) == before
+  wind(tab, [(0, 3)])
+  expect chalk(tab) == three_lines[1..] and tab.count(css(".clash")) == 0
+  tab.press("f")
+  expect figures(tab) == "3 of 9, 31%"
+    and tab.is_visible("295 of 433 left")
+    and chalk(tab).is_empty()
+}
+
+test "following the chalk puts back the rows that were unwound" {
+  set_time_limit(120s)
+  (tab, by_hand) = (unwind_eye(), open_tab("/", browser: "another"))
+  expect tab.count(css(".clash")) == 0
+  tab.click("Follow the chalk")
+  wind(by_hand, eye_moves)
+  expect figures(tab) == "5 of 5, 100%" and cord(tab) == cord(by_hand) and chalk(tab).is_empty()
+}
+
+test "following the chalk stops where a line was cut back" {
+  set_time_limit(120s)
+  tab = unwind_eye()
+  tab.click("Chalk")
+  wind(tab, [(27, 12), (31, 9)])
+  tab.click("Follow the chalk")
+  expect figures(tab) == "3 of 5, 66%"
+    and tab.attribute(css(".tip"), "transform") == "translate(31 9)"
+  expect chalk(tab) == ["4: M27 9L31 9", eye_lines[3]]
+}
+
+test "a line may be longer than the thread, which stops before a row that it can't cross" {
+  set_time_limit(120s)
+  tab = open_tab("/?pattern=gentle_i-i-i_Bar")
+  tab.click("Chalk")
+  wind(tab, [(-4, 0), (0, 3), (3, 6), (7, 0), (7, 3), (3, 6)])
+  wind(tab, [(0, 9), (-4, 6), (-8, 9), (-4, 9), (0, 9)])
+  expect caption(tab) == "Row 3: 17 chalked of 11."
+  tab.click("Follow the chalk")
+  expect figures(tab) == "2 of 3, 66%" and tab.is_visible("4 of 45 left")
+  expect tab.attribute(css(".tip"), "transform") == "translate(-4 9)"
+  expect chalk(tab) == [third_line] and tab.count(css(".clash")) == 0
 }
 
 test "Start over clears thread and chalk in one step, and a hint ignores the chalk" {

@@ -22,6 +22,9 @@
 .selected { fill: none; stroke: var(--chalk); stroke-width: 0.28; filter: drop-shadow(0 0 0.15px #000); pointer-events: none }
 .chalk-tip { fill: var(--chalk); stroke: var(--walnut); stroke-width: 0.12 }
 
+.clash { stroke: #ff6a55; stroke-width: 0.34; stroke-linecap: round }
+.clash .rim { stroke: #1c0f0a; stroke-width: 0.66 }
+
 .beacon { fill: #7fe0ff55; stroke: #7fe0ff; stroke-width: 0.25; pointer-events: none; animation: flash 0.6s infinite alternate }
 
 @keyframes flash { to { scale: 1.3; opacity: 0.35 } }

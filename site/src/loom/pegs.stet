@@ -7,6 +7,8 @@ import ../rules/score
 import ../words
 import ./hand
 
+const cross = "M-0.95 -0.95L0.95 0.95M0.95 -0.95L-0.95 0.95"
+
 pub view Pegs() {
   <defs>
     <radialGradient id="wood" cx="0.35" cy="0.3" r="0.8">
@@ -25,6 +27,7 @@ view PegButton(peg: Peg, row: Int? = none) {
   live is_reachable = play.reachable.has(peg)
   live is_held = play.selected_line?.holds(peg) else play.game.winding.holds(peg)
   live is_selectable = play.row_to_select(peg) is not none
+  live clashes = play.plan.clashes_at(peg)
   live is_hinted = play.advice?.peg() == peg
 
   <g
@@ -37,7 +40,7 @@ view PegButton(peg: Peg, row: Int? = none) {
     transform="translate({peg.x} {peg.y})"
     role="button"
     tabindex={if @is_reachable or @is_hinted or @is_selectable { 0 } else { -1 }}
-    aria-label={label(peg)}
+    aria-label={if @clashes { "{label(peg)}. It clashes" } else { label(peg) }}
     on.pointerdown={hand.press(peg, event)}
     on.pointermove={}
     on.click={hand.click(peg, event)}
@@ -62,6 +65,9 @@ view PegButton(peg: Peg, row: Int? = none) {
       <circle class="shadow" cx="0.12" cy="0.2" r="0.8"/>
       <circle class="head" r="0.75" fill="url(#wood)"/>
       if play.is_chalking and peg == play.tip { <circle class="chalk-tip" r="0.5"/> }
+      if @clashes {
+        <g class="clash"><path class="rim" d={cross}/><path d={cross}/></g>
+      }
     }
   </g>
 }
