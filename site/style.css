@@ -34,6 +34,13 @@ h2 { font-family: var(--font-heading) }
 
 .masthead h1 { font-size: clamp(1.6rem, 4vw, 2.1rem) }
 
+/* A phone keeps these buttons to one line, which leaves room for the ones under the frame. */
+@media (width < 36rem) {
+  .page { padding-top: 0.75rem }
+  .masthead .row { gap: 0.25rem }
+  .masthead .row button { gap: 0.3rem; padding-inline: 0.35rem; font-size: 0.875rem }
+}
+
 main { display: grid; grid-template-columns: minmax(0, 1fr); gap: 1rem }
 
 @media (width >= 56rem) {

@@ -21,6 +21,11 @@ pub view Help(on.close) {
       <Lengths width={144}/>
     </div>
     <p>
+      "To plan ahead, press Chalk, choose the first peg of any unwound row, and mark out its turn. "
+      "Chalk uses no thread, and a peg that two turns need is crossed out. Follow the chalk winds "
+      "along your lines. Rows that you unwind are left in chalk, so you can put them back."
+    </p>
+    <p>
       "Only the strands that cross the picture are scored. The match counts each spot where the "
       "motif or a wound strand is dyed, and is the share of those that you've wound in the right "
       "color. Any finished winding can be woven."

@@ -19,8 +19,9 @@ dl div { display: block }
 dt { color: var(--muted-foreground); font-size: 0.8rem }
 dd { margin: 0; font: 700 1.6rem/1.2 var(--font-heading) }
 
-.tools { display: grid; grid-template-columns: 1fr 1fr; gap: 0.5rem }
-.tools button { padding-inline: 0.4rem }
+.tools { display: grid; grid-template-columns: auto auto; gap: 0.5rem }
+.tools button { gap: 0.3rem; padding-inline: 0.3rem; white-space: normal }
+.tools [aria-pressed="true"] { background: var(--chalk); color: var(--walnut) }
 
 .key { display: flex; align-items: center; gap: 0.75rem; color: var(--muted-foreground); font-size: 0.82rem }
 .switches { display: flex; flex-wrap: wrap; gap: 0.5rem 1.5rem }
@@ -34,4 +35,10 @@ dd { margin: 0; font: 700 1.6rem/1.2 var(--font-heading) }
 @media (width < 56rem) {
   .summary { grid-template-columns: 1fr minmax(0, 7.5rem) }
   .motif { grid-row: span 2; padding: 0.5rem }
+}
+
+/* A phone shows the first line of buttons with the frame, so that has Undo as well as the chalk's. */
+@media (22rem <= width < 36rem) {
+  .panel { padding: 0.6rem }
+  .tools { grid-template-columns: auto auto auto; gap: 0.4rem }
 }

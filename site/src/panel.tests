@@ -1,4 +1,5 @@
-import test_tabs { css, open_tab }
+import test_tabs { css, open_blank_tab, open_tab }
+import ./rules/book
 import ./steps { caption, eye_moves, figures, wind }
 
 with test_tabs
@@ -43,6 +44,37 @@ test "a blank motif shows 0% until it's finished" {
   expect figures(tab) == "2 of 3, 0%"
   wind(tab, [(0, 9)])
   expect figures(tab) == "3 of 3, 100%"
+}
+
+test "a phone shows the chalk's buttons and Undo with the whole frame, with no scrolling" {
+  set_time_limit(240s)
+  tab = open_blank_tab()
+  if each(true, false) { tab.add_touch_screen() }
+  tab.resize(360, 740)
+  tall = "gentle_{List.filled(13, "i").join("-")}_Tall"
+  for id in book.patterns.map(pattern => pattern.id) + [tall] {
+    tab.visit("/?pattern={id}")
+
+    // A flawed winding has the longest caption.
+    if id == tall {
+      for _ in 0..13 { tab.press("x") }
+    }
+
+    expect tab.bounding_box(css(".caption")).y > 0.0 and not tab.overflows_horizontally(css("html"))
+    for name in ["Chalk", "Follow the chalk", "Undo"] {
+      box = tab.bounding_box(name)
+      expect box.y + box.height <= 740.0 and not tab.overflows_horizontally(name)
+    }
+  }
+}
+
+test "How to play explains chalk, and lists its keys" {
+  set_time_limit(120s)
+  tab = open_tab("/")
+  tab.click("How to play")
+  expect tab.has_text(css("dialog"), "Follow the chalk winds along your lines.")
+  tab.click(css("summary"))
+  expect tab.has_text(css("dialog details"), "Follow the chalk")
 }
 
 test "How to play says what the match counts" {

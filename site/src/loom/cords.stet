@@ -45,8 +45,8 @@ view Length(from: Peg, to: Peg) {
 fn room_beside(from: Peg, to: Peg) -> F64 {
   outward = if to.x <= 0 { -1 } else { 1 }
   y = from.y + (to.y - from.y).clamp(-row_gap, row_gap)
-  for way in [outward, -outward] {
-    if not play.reachable.has(Peg { x: from.x + way * column_gap, y }) { return 0.95 * F64(way) }
+  for (way, room) in [(outward, 0.95), (-outward, 1.4)] {
+    if not play.reachable.has(Peg { x: from.x + way * column_gap, y }) { return room * F64(way) }
   }
 
   0.0

@@ -9,7 +9,8 @@
 /* A finger on the frame can't scroll the page, so the frame is never as tall as the screen. */
 #frame {
   --widest: 100cqw;
-  width: min(var(--widest), (100svh - 4rem) * var(--aspect));
+  --tallest: calc(100svh - 4rem);
+  width: min(var(--widest), var(--tallest) * var(--aspect));
   max-width: none;
   margin-inline: auto;
   touch-action: none;
@@ -26,6 +27,8 @@
 @media (width < 36rem) {
   #frame {
     --widest: calc(100cqw / (1 - var(--side-share)));
+    /* A tall motif leaves room for the heading above it, and for a line of buttons below. */
+    --tallest: min(100svh - 4rem, max(82vw, 100svh - 24.25rem));
     transition: translate 0.45s ease-in-out;
   }
 

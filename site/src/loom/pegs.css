@@ -19,8 +19,7 @@
 .row-head.adrift circle { fill: #a8402f; stroke: var(--ecru) }
 .row-head.lined_up, .row-head.adrift { scale: 0.75 }
 
-.selected { fill: none; stroke: var(--chalk); stroke-width: 0.28; filter: drop-shadow(0 0 0.15px #000); pointer-events: none }
-.chalk-tip { fill: var(--chalk); stroke: var(--walnut); stroke-width: 0.12 }
+.selected, .chalk-tip { fill: var(--chalk); stroke: var(--walnut); stroke-width: 0.12 }
 
 .clash { stroke: #ff6a55; stroke-width: 0.34; stroke-linecap: round }
 .clash .rim { stroke: #1c0f0a; stroke-width: 0.66 }

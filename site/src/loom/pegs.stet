@@ -56,7 +56,7 @@ view PegButton(peg: Peg, row: Int? = none) {
     if @is_hinted { <circle class="beacon" r="1.7"/> }
     if play.selected_line is some(line) {
       if peg == line.goal() {
-        <rect class="selected" x="-1.7" y="-1.7" width="3.4" height="3.4" rx="0.5"/>
+        <rect class="selected" x="-1.3" y="-1.3" width="2.6" height="2.6" rx="0.2"/>
       }
     }
     if row is some(number) {
