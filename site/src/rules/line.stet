@@ -6,6 +6,10 @@ import ./winding { Refusal, is_clear, is_side_peg_for, refusal_in_turn }
 
 // `pegs` has the ones that were chosen, which leaves out the turn's start.
 pub type Line { pub readonly frame: Frame, pub readonly row: Int, pub readonly pegs: List<Peg> }
+  // It keeps to the side pegs on its row's side, unless it ends at that row's first peg.
+  claim every i, peg in @pegs {
+    is_side_peg_for(@frame, @row, peg) or (peg == @frame.entry(@row) and i == @pegs.size - 1)
+  }
 
 // Chalks a row's turn round some pegs, as far as the first that the rules refuse.
 pub fn Line.replay(take frame: Frame, row: Int, pegs: [Peg]) -> Line {
@@ -35,13 +39,24 @@ pub fn Line.tip(self) -> Peg { @pegs.last() else @start() }
 pub fn Line.holds(self, peg: Peg) -> Bool { peg == @start() or @pegs.has(peg) }
 
 pub fn Line.length(self) -> Int {
+  claim result == length_of(@start(), @pegs)
+
   var length = 0, from = @start()
-  for peg in @pegs {
+  for at, peg in @pegs {
+    invariant length == length_of(@start(), @pegs[..at])
+      and from == (@pegs[..at].last() else @start())
+
     length += span(from, peg) else panic("a crooked stretch was chalked")
     from = peg
   }
 
   length
+}
+
+pub spec fn length_of(start: Peg, pegs: [Peg]) -> Int {
+  last = pegs.last() else return 0
+  rest = pegs[..pegs.size - 1]
+  length_of(start, rest) + (span(rest.last() else start, last) else 0)
 }
 
 // Until it's at its row's first peg, a line may go there or to a peg beside it that's in sight.

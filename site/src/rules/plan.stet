@@ -14,6 +14,14 @@ pub type Plan { pub readonly game: Game, pub readonly lines: List<Line> }
 pub fn Plan.new(take game: Game, chalk: [List<Peg>]) -> Plan {
   // No chalk moves the thread, whatever was saved.
   claim identical(result.game, game)
+  claim every row, line in result.lines {
+    if row >= game.winding.starts.size and chalk.get(row) is some(pegs) {
+      line.pegs.is_prefix_of(pegs)
+        and if pegs.get(line.pegs.size) is some(peg) { not line.allows(peg) } else { true }
+    } else {
+      line.pegs.is_empty()
+    }
+  }
 
   frame = game.winding.frame
   lines = List.filled_by(frame.row_count, row => {
@@ -55,6 +63,9 @@ pub fn Plan.with_thread(self, take game: Game) -> Plan {
 
 // The peg that the chalk leads to from a game's last, if the thread is on its line and may go on.
 fn Plan.move_after(self, game: Game) -> Peg? {
+  // The chalk only leads to a peg that's ringed, so a player could have made the same move.
+  claim if result is some(peg) { game.allows(peg) and @is_chalked(peg) }
+
   row = game.winding.next_row()
   line = try @lines.get(row)
   so_far = game.winding.turn(row)
@@ -62,12 +73,34 @@ fn Plan.move_after(self, game: Game) -> Peg? {
   if line.pegs[..so_far.size] == so_far and game.refusal(peg) is none { peg } else { none }
 }
 
+spec fn Plan.is_chalked(self, peg: Peg) -> Bool {
+  any line in @lines { line.pegs.has(peg) }
+}
+
 pub fn Plan.can_follow(self) -> Bool { @move_after(@game) is not none }
 
 // This plan once the thread has been wound along the chalk, as far as it can be.
 pub fn Plan.followed(self) -> Plan {
+  claim identical(result.game.puzzle, @game.puzzle)
+
+  // It never unwinds, and only goes to pegs that were chalked.
+  claim @game.moves.is_prefix_of(result.game.moves)
+  claim every i in @game.moves.size..result.game.moves.size { @is_chalked(result.game.moves[i]) }
+
+  // It winds something just when its button is enabled, and goes on for as long as it can.
+  claim (result.game.moves.size > @game.moves.size) == @can_follow()
+  claim @move_after(result.game) is none
+
   var game = @game
   while @move_after(game) is some(peg) {
+    invariant identical(game.puzzle, @game.puzzle) and @game.moves.is_prefix_of(game.moves)
+    invariant every i in @game.moves.size..game.moves.size { @is_chalked(game.moves[i]) }
+    invariant if game.moves.size == @game.moves.size {
+      identical(game, @game)
+    } else {
+      @can_follow()
+    }
+
     game.lead(peg) catch reason { panic("a move along the chalk was refused: {reason.name}") }
   }
 
