@@ -20,9 +20,7 @@ pub fn Line.replay(take frame: Frame, row: Int, pegs: [Peg]) -> Line {
   claim if pegs.get(result.pegs.size) is some(peg) { not result.allows(peg) }
 
   var line = Line { frame, row, pegs: [] }
-  for at, peg in pegs {
-    invariant line.pegs == pegs[..at]
-
+  for peg in pegs {
     if line.refusal(peg) is not none { break }
     line.pegs.push(peg)
   }

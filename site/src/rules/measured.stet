@@ -16,7 +16,6 @@ pub fn wind_along(start: Game, line: Line) -> Game {
 
   var game = start
   for at, peg in line.pegs {
-    invariant game.winding.frame == line.frame
     invariant if line.pegs[..at].last() == line.goal() {
       game.winding.used()
         == start.winding.used() + length_of(line.start(), line.pegs[..at]) + line.frame.width

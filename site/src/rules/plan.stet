@@ -93,8 +93,6 @@ pub fn Plan.followed(self) -> Plan {
 
   var game = @game
   while @move_after(game) is some(peg) {
-    invariant identical(game.puzzle, @game.puzzle) and @game.moves.is_prefix_of(game.moves)
-    invariant every i in @game.moves.size..game.moves.size { @is_chalked(game.moves[i]) }
     invariant if game.moves.size == @game.moves.size {
       identical(game, @game)
     } else {
