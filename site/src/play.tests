@@ -275,6 +275,15 @@ test "a saved line is kept up to its first move that isn't allowed, and only for
   expect cord(tab) == "M0 0L0 3" and chalk(tab) == ["3: M0 6L-4 6"]
 }
 
+test "chalk leaves the thread where it is when nothing can be saved" {
+  set_time_limit(120s)
+  tab = open_tab("/")
+  tab.press("a")
+  tab.set_storage_full(true)
+  for key in "c s d x".words() { tab.press(key) }
+  expect cord(tab) == "M0 0L-4 0M-4 0L0 3" and chalk(tab) == ["2: M27 3L31 3L31 6"]
+}
+
 test "a linked pattern that has only been chalked stays in the book" {
   set_time_limit(120s)
   tab = open_tab("/?pattern=gentle_i-i-i_Bar")

@@ -1,6 +1,8 @@
 import random { Rng }
+import ./book
 import ./dyer { Difficulty }
 import ./samples { at, drawn, played }
+import ./solvable
 
 test "a row that comes off has its turn as its line, and a turn that wasn't finished doesn't" {
   plan = Plan(played([at(-4, 0), at(0, 3), at(13, 3)]), [[], [at(9, 6)], [at(-4, 9)]])
@@ -97,6 +99,13 @@ test "unwinding to any peg and following the chalk puts back every row that came
       expect turns_of(now)[..rows] == turns_of(plan.game)[..rows]
     }
   }
+}
+
+test "each pattern in the book comes back whole from its chalk, however far it's unwound" {
+  set_time_limit(120s)
+  game = solvable.follow_the_dyer(book.patterns[each(0..book.patterns.size)].puzzle())
+  plan = Plan(game, [])
+  for stop in plan.game.winding.stops { expect unwound_to(plan, stop.peg).followed() == plan }
 }
 
 test "following the chalk is the same as winding its pegs by hand" (level: Difficulty, seed: u32) {
