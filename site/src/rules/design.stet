@@ -1,6 +1,7 @@
 // People can design patterns of their own. Such a pattern's id holds all of it, as in
 // "gentle_.i.-imi-.i._Spark", so a link is enough to give a friend the same puzzle.
 import json { Json }
+import unicode
 import ./dyer { Difficulty }
 import ./motif { Motif }
 import ./pattern { Pattern }
@@ -71,6 +72,17 @@ pub fn from_id(id: Str) -> Pattern? {
 
   if name.is_blank() or name.char_count() > longest_name { return none }
   Pattern { id, name, motif, difficulty: try Difficulty.from_name(level), seed: seed_of(letters) }
+}
+
+// The same puzzle under the name that was typed, and so with another id. It's none for a pattern
+// that wasn't painted, or if the name is blank or too long.
+pub fn renamed(id: Str, typed: Str) -> Pattern? {
+  (level, some(rest)) = id.cut('_') else return none
+  (letters, some(present)) = rest.cut('_') else return none
+
+  // A link's name may have spaces round it, and saving that as it stands changes nothing.
+  name = if typed == present { typed } else { unicode.trim(typed) }
+  from_id("{level}_{letters}_{name}")
 }
 
 fn seed_of(letters: Str) -> Int {

@@ -1,3 +1,5 @@
+import ./book
+
 test "a design is cropped to its paint, and its id gives the same pattern back" {
   var design = Design()
   design.paint(Cell { row: 2, column: 5 }, :indigo, true)
@@ -64,4 +66,37 @@ test "a name of up to 24 characters is kept, and has no part in the puzzle" {
   name = each("n".repeat(24), "織".repeat(24), "_", "i-i-i")
   (plain, named) = (from_id("gentle_i-m-i_A"), from_id("gentle_i-m-i_{name}"))
   expect named?.name == name and named?.puzzle() == plain?.puzzle()
+}
+
+test "a new name is trimmed of every kind of space, and may have any signs" {
+  (typed, name) = each(
+    ("  Ember ", "Ember"),
+    ("\u{3000}炎\u{a0}", "炎"),
+    ("R&D #1_é+?", "R&D #1_é+?"),
+    (" {"🧵".repeat(24)} ", "🧵".repeat(24)),
+  )
+  pattern = renamed("gentle_i-i-i_Old_name", typed) else panic("it was refused")
+  expect pattern.name == name and pattern.id == "gentle_i-i-i_{name}"
+}
+
+test "a blank or overlong name is refused, and so is any name for one of the book's patterns" {
+  expect renamed("gentle_i-i-i_Bar", each("", "   ", "\u{3000}", "\u{200b}", "n".repeat(25)))
+    is none
+  for pattern in book.patterns { expect renamed(pattern.id, "Mine") is none }
+}
+
+test "a link's name keeps the spaces round it until it's edited" {
+  expect renamed("gentle_i-i-i_ Bar ", " Bar ")?.id == "gentle_i-i-i_ Bar "
+  expect renamed("gentle_i-i-i_ Bar ", " Bar")?.id == "gentle_i-i-i_Bar"
+}
+
+test "any name of 1 to 24 characters gives the same puzzle, and a link to it" (
+  typed: Text,
+  difficulty: Difficulty,
+) {
+  (id, name) = ("{difficulty.name}_.i.-imi-.i._Spark", unicode.trim(typed))
+  expect (renamed(id, typed) is none) == (name.is_blank() or name.char_count() > 24)
+  pattern = renamed(id, typed) else return
+  expect pattern.name == name and from_id(pattern.id) == pattern
+  expect pattern.puzzle() == from_id(id)?.puzzle()
 }
