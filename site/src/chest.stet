@@ -3,12 +3,15 @@ import storage
 import ./rules/book
 import ./rules/cloth { Cloth, StoredCloth, find_kept, keep_best }
 import ./rules/pattern { Pattern }
+import ./rules/rekey { rekey }
 
 live saved = storage.slot("cloths", Map<Text, StoredCloth>())
 
 pub fn cloth_for(pattern: Pattern) -> Cloth? { find_kept(@saved.value, pattern.id, pattern.motif) }
 
 pub fn keep(id: Str, cloth: Cloth) { @saved.change(it => keep_best(edit it, id, cloth)) }
+
+pub fn move(from: Str, to: Str) { @saved.change(it => rekey(edit it, from, to)) }
 
 // The first pattern in the book that hasn't been woven, or else the very first.
 pub fn first_unwoven() -> Pattern {

@@ -9,6 +9,7 @@
 }
 
 .summary { display: grid; gap: 0.8rem }
+.name { display: flex; flex-wrap: wrap; align-items: baseline; justify-content: space-between; gap: 0.25rem 0.5rem }
 h2 { font-size: 1.5rem; overflow-wrap: anywhere }
 
 .motif { display: grid; align-items: center; padding: 0.9rem; border-radius: 8px; background: var(--ecru) }

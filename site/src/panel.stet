@@ -6,16 +6,20 @@ import ./drawing/lengths { Lengths }
 import ./drawing/shapes { MotifPicture }
 import ./play
 import ./preferences { Switches }
+import ./rename { Rename }
 import ./rules/score
 
 pub view Panel() {
   <aside class="panel">
     <Tools/>
     <div class="summary">
-      <hgroup>
-        <h2>{play.pattern.name}</h2>
-        <p>{play.pattern.difficulty.label}</p>
-      </hgroup>
+      <div class="name">
+        <hgroup>
+          <h2>{play.pattern.name}</h2>
+          <p>{play.pattern.difficulty.label}</p>
+        </hgroup>
+        if play.is_painted { <Rename/> }
+      </div>
       <div class="motif">
         <MotifPicture motif={play.pattern.motif} role="img" aria-label="The motif to make"/>
       </div>

@@ -16,6 +16,7 @@ import ./rules/line { Line }
 import ./rules/pattern { Pattern }
 import ./rules/peg { Peg, span }
 import ./rules/plan { Plan }
+import ./rules/rekey { rekey }
 import ./rules/routes
 import ./rules/score
 import ./rules/winding { Refusal }
@@ -55,6 +56,7 @@ pub live is_link_broken = @linked is none
 pub live own_patterns = @windings.value.keys().filter_map(id => design.from_id(id))
 
 pub live pattern = @linked else @default_pattern
+pub live is_painted = design.from_id(@pattern.id) is not none
 pub live puzzle = @pattern.puzzle()
 pub live frame = @puzzle.solution.frame
 pub live game = Game.replay(@puzzle, @windings.value.get(@pattern.id) else [])
@@ -111,6 +113,28 @@ fn forget_steps() {
 pub fn open(own: Pattern) {
   @windings.change(it => if not it.has(own.id) { it[own.id] = [] })
   router.push("/?pattern={own.id}")
+}
+
+// Whether a renaming would land on another pattern's work, since the two would have one id.
+pub fn is_taken(renamed: Pattern) -> Bool {
+  (moves, chalk) = (@windings.value.get(renamed.id), @chalkings.value.get(renamed.id))
+  has_work = moves is some(pegs) and not pegs.is_empty()
+    or chalk is some(lines) and lines.any(line => not line.is_empty())
+    or chest.cloth_for(renamed) is not none
+  has_work and renamed.id != @pattern.id
+}
+
+// Moves all that's saved of the pattern on the frame to its new id, and goes to that address.
+pub fn rename(renamed: Pattern) {
+  (from, to) = (copy @pattern.id, renamed.id)
+  if to == from or is_taken(renamed) { return }
+  @windings.change(it => {
+    rekey(edit it, from, to)
+    if not it.has(to) { it[to] = [] }
+  })
+  @chalkings.change(it => rekey(edit it, from, to))
+  chest.move(from, to)
+  router.replace("/?pattern={to}")
 }
 
 pub fn point_at(peg: Peg?) { @pointed_at = peg }

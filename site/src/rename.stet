@@ -1,0 +1,49 @@
+// The button that renames a painted pattern, and the dialog that it opens.
+import widgets/dialog
+import ./play
+import ./rules/design { longest_name }
+
+pub view Rename() {
+  var is_open = false
+
+  // Back can change the pattern while the dialog is open.
+  task follow_pattern {
+    restart on play.pattern.id
+
+    @is_open = false
+  }
+
+  <button class="small" on.click={@is_open = true}>"Rename"</button>
+  if @is_open { <NameDialog on.close={@is_open = false}/> }
+}
+
+view NameDialog(on.close) {
+  var typed = play.pattern.name
+  live renamed = design.renamed(play.pattern.id, @typed)
+  live is_taken = @renamed is some(it) and play.is_taken(it)
+
+  fn save() {
+    play.rename(@renamed else return)
+    on.close()
+  }
+
+  <dialog.Dialog aria-label="Rename this pattern" on.close={on.close()}>
+    <form on.submit={save()}>
+      <label>
+        "Name"
+        <input autofocus autocomplete="off" value={edit @typed}/>
+      </label>
+      <p role="status" class={if @is_taken { "danger" } else { "muted" }}>
+        if @is_taken {
+          "This very puzzle already has work under that name. Choose another."
+        } else {
+          "A name has 1 to {longest_name} characters. Links that you've sent go on working."
+        }
+      </p>
+      <footer>
+        <button type="button" on.click={on.close()}>"Cancel"</button>
+        <button class="primary" disabled={@renamed is none or @is_taken}>"Save"</button>
+      </footer>
+    </form>
+  </dialog.Dialog>
+}

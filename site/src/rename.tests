@@ -1,0 +1,162 @@
+import test_tabs { BrowserTab, css, open_tab, wait }
+import ./steps { caption, chalk, cord, figures, game_shown, row_heads, wind }
+
+with test_tabs
+
+const spark = "/?pattern=gentle_.i.-imi-.i._Spark"
+const bar = "/?pattern=gentle_i-i-i_Bar"
+
+const spark_moves: List<(Int, Int)> = [
+  (-4, 0), (-4, 3), (0, 3),
+  (13, 3), (13, 6), (9, 6),
+  (-4, 6), (-4, 9), (0, 9),
+]
+
+fn rename(tab: BrowserTab, name: Str) {
+  tab.click("Rename")
+  tab.type("Name", name)
+  tab.click("Save")
+}
+
+fn heading(tab: BrowserTab) -> Text { tab.texts(css(".summary h2")).join("") }
+
+// What the book lists after its own twelve.
+fn listed(tab: BrowserTab) -> List<Text> {
+  (names, notes) = (tab.texts(css(".shelf strong")), tab.texts(css(".shelf small")))
+  List.filled_by(names.size - 12, i => "{names[12 + i]}: {notes[12 + i]}")
+}
+
+fn open_copied_link(tab: BrowserTab) -> BrowserTab {
+  tab.click("Copy link")
+  open_tab("/?{(tab.copied() else "").cut('?').1 else ""}", browser: "friend")
+}
+
+// Spark has a cloth, a wound row and two lines of chalk, and Bar comes after it in the book.
+fn work_on_spark() -> BrowserTab {
+  tab = open_tab(spark)
+  wind(tab, spark_moves)
+  for control in ["Weave the cloth", "Back to the frame"] { tab.click(control) }
+  wind(tab, [(9, 3)])
+  tab.visit(bar)
+  wind(tab, [(0, 3)])
+  tab.click(css("a[href$=Spark]"))
+  tab
+}
+
+fn expect_ember(tab: BrowserTab) {
+  expect heading(tab) == "Ember" and tab.title() == "Ember · Wind the Dyed Thread"
+  expect tab.address() == "/?pattern=gentle_.i.-imi-.i._Ember"
+  expect figures(tab) == "1 of 3, 20%" and tab.is_visible("49 of 69 left")
+  expect chalk(tab) == ["2: M9 3L13 3L13 6L9 6", "3: M0 6L-4 6L-4 9L0 9"]
+  expect tab.is_disabled("Undo") and listed(tab) == ["Ember: Woven, 100%", "Bar: Gentle"]
+}
+
+fn expect_unwound_spark(tab: BrowserTab, name: Str) {
+  expect heading(tab) == name and row_heads(tab) == "11 11 11"
+  expect chalk(tab).is_empty() and tab.is_visible("69 of 69 left") and tab.is_disabled("Undo")
+}
+
+test "a renamed pattern keeps its winding, chalk, cloth and place, in every tab and for good" {
+  set_time_limit(120s)
+  (tab, second) = (work_on_spark(), open_tab("/"))
+  rename(tab, "  Ember ")
+  expect_ember(tab)
+  expect listed(second) == ["Ember: Woven, 100%", "Bar: Gentle"]
+  tab.reload()
+  expect_ember(tab)
+}
+
+test "the saved picture and the copied link have the new name" {
+  set_time_limit(120s)
+  tab = work_on_spark()
+  rename(tab, "  Ember ")
+  tab.click("Follow the chalk")
+  expect figures(tab) == "3 of 3, 100%"
+  tab.click("Weave the cloth")
+  wait(1s)
+  tab.click("Save picture")
+  expect tab.downloads().map(file => file.name) == ["Ember ikat.svg"]
+  expect_unwound_spark(open_copied_link(tab), "Ember")
+}
+
+test "a link with the old name opens the same puzzle unwound, and leaves the renamed one alone" {
+  set_time_limit(120s)
+  tab = work_on_spark()
+  rename(tab, "  Ember ")
+  tab.visit(spark)
+  expect_unwound_spark(tab, "Spark")
+  tab.click(css("a[href$=Ember]"))
+  expect_ember(tab)
+}
+
+test "typing winds and chalks nothing, and neither Escape, Cancel nor the same name changes a thing" {
+  set_time_limit(120s)
+  tab = open_tab(bar)
+  wind(tab, [(-4, 0), (0, 3)])
+  tab.click("Rename")
+  expect tab.value("Name") == "Bar" and tab.is_focused("Name")
+  tab.type("Name", "sax fed")
+  tab.press("backspace")
+  expect tab.value("Name") == "sax fe"
+  tab.press("escape")
+  expect tab.count(css("dialog")) == 0 and heading(tab) == "Bar" and chalk(tab).is_empty()
+  expect figures(tab) == "1 of 3, 33%" and tab.is_visible("33 of 45 left")
+
+  before = game_shown(tab)
+  tab.click("Rename")
+  expect tab.value("Name") == "Bar"
+  tab.type("Name", "   ")
+  tab.press("enter")
+  expect tab.is_disabled("Save")
+  tab.type("Name", "Rod")
+  for key in "x backspace s control+z".words() { tab.press_in("Cancel", key) }
+  tab.click("Cancel")
+  for name in ["Bar", " Bar "] { rename(tab, name) }
+  expect game_shown(tab) == before and tab.is_enabled("Undo") and listed(tab) == ["Bar: Gentle"]
+}
+
+test "a linked pattern joins the book when it's renamed, whatever signs the name has" {
+  set_time_limit(120s)
+  (tab, name) = (open_tab(bar), "R&D #1_é+?")
+  rename(tab, "Bar")
+  expect listed(tab).is_empty()
+  tab.click("Rename")
+  tab.type("Name", name)
+  tab.press("enter")
+  expect listed(tab) == ["{name}: Gentle"] and tab.count(css("dialog")) == 0
+  friend = open_copied_link(tab)
+  expect heading(friend) == name and row_heads(friend) == "9 13 11"
+}
+
+test "only a painted pattern has a Rename button" {
+  set_time_limit(120s)
+  tab = open_tab(bar)
+  expect tab.is_visible("Rename")
+  tab.visit("/?pattern={each("eye", "tree-of-life", "gentle_i-i-i_")}")
+  expect not tab.is_visible("Rename")
+}
+
+test "renaming ends Undo, Redo and chalking" {
+  set_time_limit(120s)
+  tab = open_tab(bar)
+  for key in "a s a control+z".words() { tab.press(key) }
+  expect tab.is_enabled("Undo") and tab.is_enabled("Redo") and caption(tab).contains("chalked")
+  rename(tab, "Rod")
+  tab.press("control+z")
+  expect tab.is_disabled("Undo")
+    and tab.is_disabled("Redo")
+    and not caption(tab).contains("chalked")
+  expect heading(tab) == "Rod" and cord(tab) == "M0 0L-4 0"
+}
+
+test "renaming puts a cloth away, and shows the frame" {
+  set_time_limit(120s)
+  tab = open_tab(spark)
+  wind(tab, spark_moves)
+  tab.click("Weave the cloth")
+  expect tab.count(css(".cloth")) == 1
+  tab.click("Rename")
+  tab.type("Name", "Ember")
+  tab.press("enter")
+  expect tab.count(css(".cloth")) == 0 and figures(tab) == "3 of 3, 100%"
+}
