@@ -88,11 +88,12 @@ task follow_pattern {
   forget_session()
 }
 
-// Every pattern shares the slots, so a change there may have nothing to do with this game.
+// Every pattern shares the slots, so a change there may have nothing to do with this game. One
+// that's renamed there leaves the book, even if it had no work to take with it.
 fn follow_other_tab() {
   if @game.moves != @last_shown.moves {
     forget_session()
-  } else if work_in(@plan) != @last_shown {
+  } else if work_in(@plan) != @last_shown or not @windings.value.has(@pattern.id) {
     forget_steps()
   }
 }

@@ -160,3 +160,132 @@ test "renaming puts a cloth away, and shows the frame" {
   tab.press("enter")
   expect tab.count(css(".cloth")) == 0 and figures(tab) == "3 of 3, 100%"
 }
+
+test "a name is refused if the same puzzle has thread, chalk or a cloth under it" {
+  set_time_limit(120s)
+  tab = open_tab("/?pattern=gentle_i-i-i_Rod")
+  keys = each("a", "s a", "x x x enter backspace backspace backspace")
+  for key in keys.words() { tab.press(key) }
+
+  // Unwinding has left chalk, so this leaves the cloth alone.
+  if keys.contains("enter") { tab.click("Start over") }
+  tab.visit(bar)
+  for key in "x s x".words() { tab.press(key) }
+  saved = ["windings", "chalk", "cloths"].map(slot => tab.stored(:local, slot))
+  tab.click("Rename")
+  tab.type("Name", " Rod")
+  tab.press("enter")
+  expect tab.is_disabled("Save") and tab.has_text(css("dialog"), "already has work under that name")
+  expect ["windings", "chalk", "cloths"].map(slot => tab.stored(:local, slot)) == saved
+  tab.type("Name", "Rod 2")
+  tab.click("Save")
+  expect heading(tab) == "Rod 2" and tab.texts(css(".shelf strong"))[12..] == ["Rod", "Rod 2"]
+}
+
+test "another puzzle's name can be taken, and so can a name that the pattern had before" {
+  set_time_limit(120s)
+  tab = open_tab(spark)
+  tab.press("x")
+  tab.visit(bar)
+  for key in "a c".words() { tab.press(key) }
+  for name in ["Spark", "Eye", "Bar"] {
+    rename(tab, name)
+    expect listed(tab) == ["Spark: Gentle", "{name}: Gentle"] and figures(tab) == "1 of 3, 33%"
+  }
+}
+
+test "work can take the name that its motif was dyed again under, and the studio stays as it is" {
+  set_time_limit(120s)
+  tab = open_tab("/")
+  tab.click("Dye your own")
+  for key in "space down down space".words() { tab.press_in(css("#grid"), key) }
+  tab.click("Dye the thread")
+  tab.press("x")
+  tab.click("Dye your own")
+  tab.type("Name", "Dots")
+  tab.click("Dye the thread")
+  tab.back()
+  expect listed(tab) == ["My motif: Steady", "Dots: Steady"]
+  for name in ["Dots", "Colon"] {
+    rename(tab, name)
+    expect listed(tab) == ["{name}: Steady"] and cord(tab) == "M0 0L0 3"
+  }
+
+  tab.click("Dye your own")
+  expect tab.value("Name") == "Dots"
+  expect tab.attribute(css("#grid .cells-indigo"), "d") == "M18 18h3v3h-3zM18 24h3v3h-3z"
+}
+
+test "a tab that's left on the old name has the puzzle unwound, with nothing to undo" {
+  set_time_limit(120s)
+  (first, second) = (open_tab(spark), open_tab(spark))
+  keys = each("a x d", "s a", "a backspace", "x x x enter")
+  for key in keys.words() { second.press(key) }
+  expect second.is_enabled("Undo")
+  rename(first, "Ember")
+  expect_unwound_spark(second, "Spark")
+  expect second.address() == spark and second.texts(css(".shelf strong"))[12..] == ["Ember"]
+
+  before = game_shown(first)
+  for key in "x x".words() { second.press(key) }
+  expect game_shown(first) == before
+  expect first.texts(css(".shelf strong"))[12..] == ["Ember", "Spark"]
+}
+
+test "of two tabs that are renaming one pattern, the second can't overwrite the first's work" {
+  set_time_limit(120s)
+  (first, second) = (open_tab(bar), open_tab(bar))
+  first.press("x")
+  for tab in [first, second] {
+    tab.click("Rename")
+    tab.type("Name", "Rod")
+  }
+
+  for tab in [first, second] { tab.press("enter") }
+  expect second.is_disabled("Save") and cord(first) == "M0 0L0 3"
+  second.type("Name", "Pole")
+  second.click("Save")
+  expect listed(first) == ["Rod: Gentle", "Pole: Gentle"]
+  expect cord(first) == "M0 0L0 3" and cord(second) == ""
+}
+
+test "a renaming takes what another tab has just wound, and doesn't disturb other patterns" {
+  set_time_limit(120s)
+  (first, second, third) = (open_tab(bar), open_tab(bar), open_tab(spark))
+  for key in "a s a".words() { third.press(key) }
+  before = game_shown(third)
+  first.click("Rename")
+  first.type("Name", "Rod")
+  second.press("x")
+  first.click("Save")
+  expect heading(first) == "Rod" and cord(first) == "M0 0L0 3" and game_shown(third) == before
+}
+
+test "Back skips the old name, and closes the dialog without renaming anything" {
+  set_time_limit(120s)
+  tab = open_tab(spark)
+  tab.press("x")
+  tab.visit(bar)
+  tab.click(css("a[href$=Spark]"))
+  rename(tab, "Ember")
+  tab.click("Rename")
+  tab.type("Name", "Flame")
+  tab.back()
+  expect heading(tab) == "Bar" and tab.count(css("dialog")) == 0
+  expect listed(tab) == ["Ember: Gentle"]
+}
+
+test "when nothing can be saved, the work goes on under the new name and stays saved under the old" {
+  set_time_limit(120s)
+  tab = open_tab(bar)
+  for key in "x s x".words() { tab.press(key) }
+  tab.set_storage_full(true)
+  rename(tab, "A longer name")
+  expect heading(tab) == "A longer name"
+    and cord(tab) == "M0 0L0 3"
+    and chalk(tab) == ["2: M3 3L3 6"]
+  later = open_tab(bar)
+  expect listed(later) == ["Bar: Gentle"]
+    and cord(later) == cord(tab)
+    and chalk(later) == chalk(tab)
+}
