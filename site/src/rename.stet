@@ -22,6 +22,14 @@ view NameDialog(on.close) {
   live renamed = design.renamed(play.pattern.id, @typed)
   live is_taken = @renamed is some(it) and play.is_taken(it)
 
+  // A field's own maxlength would count 🧵 as two characters, and count the spaces round a name.
+  fn take_typing(text: Str, event: TextEvent) {
+    caret = event.selection?.1 else text.size
+    kept = design.fitted(text[..caret], text[caret..])
+    @typed = "{kept}{text[caret..]}"
+    if kept.size < caret { Window.place_caret("new-name", kept) }
+  }
+
   fn save() {
     play.rename(@renamed else return)
     on.close()
@@ -31,7 +39,14 @@ view NameDialog(on.close) {
     <form on.submit={save()}>
       <label>
         "Name"
-        <input autofocus autocomplete="off" value={edit @typed}/>
+        <input
+          id="new-name"
+          autofocus
+          autocomplete="off"
+          value={@typed}
+          on.input={if event.is_composing { @typed = value } else { take_typing(value, event) }}
+          on.compositionend={take_typing(value, event)}
+        />
       </label>
       <p role="status" class={if @is_taken { "danger" } else { "muted" }}>
         if @is_taken {

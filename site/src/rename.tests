@@ -289,3 +289,29 @@ test "when nothing can be saved, the work goes on under the new name and stays s
     and cord(later) == cord(tab)
     and chalk(later) == chalk(tab)
 }
+
+test "a name has room for 24 characters of any kind, typed or pasted, and a 25th isn't taken" {
+  set_time_limit(120s)
+  (tab, name) = (open_tab(bar), each("Grandmother's best shawl", "🧵".repeat(24)))
+  tab.click("Rename")
+  tab.type("Name", "  {name}s")
+  expect tab.value("Name") == "  {name}"
+  tab.type("Name", "")
+  tab.paste("Name", name.repeat(1000))
+  expect tab.value("Name") == name
+  tab.click("Save")
+  tab.reload()
+  expect heading(tab) == name and listed(tab) == ["{name}: Gentle"]
+}
+
+test "typing in the middle of a full name pushes nothing off its end, and keeps the caret" {
+  set_time_limit(120s)
+  tab = open_tab(bar)
+  tab.resize(360, 740)
+  rename(tab, "Grandmother's bést shawl")
+  tab.click("Rename")
+  for key in "end left left x".words() { tab.press(key) }
+  expect tab.value("Name") == "Grandmother's bést shawl"
+  for key in "backspace o".words() { tab.press(key) }
+  expect tab.value("Name") == "Grandmother's bést showl"
+}

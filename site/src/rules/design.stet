@@ -85,6 +85,14 @@ pub fn renamed(id: Str, typed: Str) -> Pattern? {
   from_id("{level}_{letters}_{name}")
 }
 
+// What stays of the text before the caret, once any that makes a name too long is left out.
+pub fn fitted(before: Str, after: Str) -> Str {
+  counts = List.filled_by(before.char_count(), i => i + 1)
+  before.first_chars(counts.partition_point(count => {
+    unicode.trim("{before.first_chars(count)}{after}").char_count() <= longest_name
+  }))
+}
+
 fn seed_of(letters: Str) -> Int {
   var hash: u32 = 0
   for letter in letters.bytes { hash = (hash *% 31) +% u32(letter) }

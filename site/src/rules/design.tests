@@ -100,3 +100,11 @@ test "any name of 1 to 24 characters gives the same puzzle, and a link to it" (
   expect pattern.name == name and from_id(pattern.id) == pattern
   expect pattern.puzzle() == from_id(id)?.puzzle()
 }
+
+test "typing is taken up to the 24th character of the name, and spaces round it don't count" {
+  (twenty, threads) = ("n".repeat(20), "🧵".repeat(24))
+  expect fitted("", "") == "" and fitted("{twenty}abcd", "") == "{twenty}abcd"
+  expect fitted("{twenty}abcde", "") == "{twenty}abcd" and fitted("abcdef", twenty) == "abcd"
+  expect fitted("  {twenty}abcd ", " ") == "  {twenty}abcd "
+  expect fitted("{twenty}abc e", "") == "{twenty}abc " and fitted("{threads}🧵", "") == threads
+}
