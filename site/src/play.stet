@@ -136,6 +136,7 @@ pub fn rename(renamed: Pattern) {
   @chalkings.change(it => rekey(edit it, from, to))
   chest.move(from, to)
   router.replace("/?pattern={to}")
+  Window.scroll_to("top")  // On a phone, the name is well below the frame.
 }
 
 pub fn point_at(peg: Peg?) { @pointed_at = peg }

@@ -1,4 +1,4 @@
-import test_tabs { BrowserTab, css, open_tab, wait }
+import test_tabs { BrowserTab, css, open_blank_tab, open_tab, wait }
 import ./steps { caption, chalk, cord, figures, game_shown, row_heads, wind }
 
 with test_tabs
@@ -314,4 +314,29 @@ test "typing in the middle of a full name pushes nothing off its end, and keeps 
   expect tab.value("Name") == "Grandmother's bést shawl"
   for key in "backspace o".words() { tab.press(key) }
   expect tab.value("Name") == "Grandmother's bést showl"
+}
+
+fn is_in_view(tab: BrowserTab, target: Str) -> Bool {
+  box = tab.bounding_box(target)
+  box.x >= 0.0 and box.x + box.width <= 360.0 and box.y >= 0.0 and box.y + box.height <= 740.0
+}
+
+test "on a phone, the dialog fits, and the whole frame and its buttons are in view after it" {
+  set_time_limit(240s)
+  (tab, tall) = (open_blank_tab(), "/?pattern=gentle_{List.filled(13, "i").join("-")}_Tall")
+  (address, name) = each((bar, "Grandmother's best shawl"), (tall, "W".repeat(24)))
+  tab.add_touch_screen()
+  tab.resize(360, 740)
+  tab.visit(address)
+  tab.scroll_by(css("h1"), 0.0, 600.0)
+  tab.tap("Rename")
+  tab.type("Name", name)
+  for target in [css("dialog"), "Name", "Cancel", "Save"] { expect is_in_view(tab, target) }
+  expect not tab.overflows_horizontally(css("dialog"))
+  tab.tap("Save")
+  wait(1s)
+  expect heading(tab) == name and not tab.overflows_horizontally(css("html"))
+  for target in [css(".stage"), "Chalk", "Follow the chalk", "Undo"] {
+    expect is_in_view(tab, target)
+  }
 }
