@@ -118,9 +118,8 @@ pub fn open(own: Pattern) {
 
 // Whether a renaming would land on another pattern's work, since the two would have one id.
 pub fn is_taken(renamed: Pattern) -> Bool {
-  (moves, chalk) = (@windings.value.get(renamed.id), @chalkings.value.get(renamed.id))
-  has_work = moves is some(pegs) and not pegs.is_empty()
-    or chalk is some(lines) and lines.any(line => not line.is_empty())
+  has_work = @windings.value.get(renamed.id) is some(moves) and not moves.is_empty()
+    or @chalkings.value.get(renamed.id) is some(lines) and lines.any(line => not line.is_empty())
     or chest.cloth_for(renamed) is not none
   has_work and renamed.id != @pattern.id
 }
@@ -133,6 +132,7 @@ pub fn rename(renamed: Pattern) {
     rekey(edit it, from, to)
     if not it.has(to) { it[to] = [] }
   })
+
   @chalkings.change(it => rekey(edit it, from, to))
   chest.move(from, to)
   router.replace("/?pattern={to}")

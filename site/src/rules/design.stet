@@ -77,6 +77,29 @@ pub fn from_id(id: Str) -> Pattern? {
 // The same puzzle under the name that was typed, and so with another id. It's none for a pattern
 // that wasn't painted, or if the name is blank or too long.
 pub fn renamed(id: Str, typed: Str) -> Pattern? {
+  // The motif, the difficulty and the seed are all that the dyer is given.
+  claim if from_id(id) is some(before) and result is some(after) {
+    after.motif == before.motif
+      and after.difficulty == before.difficulty
+      and after.seed == before.seed
+  }
+
+  // Nobody's winding is left on another thread, or on other pegs.
+  claim if from_id(id) is some(before) and result is some(after) {
+    after.puzzle() == before.puzzle()
+  }
+
+  // A painted pattern takes the trimmed name just when that has 1 to 24 characters.
+  claim if from_id(id) is some(before) and typed != before.name {
+    name = unicode.trim(typed)
+    if name.is_blank() or name.char_count() > 24 { result is none } else { result?.name == name }
+  }
+
+  claim if from_id(id) is some(before) and typed == before.name { result?.id == id }
+
+  // A friend who gets the new link has the same pattern as its sender.
+  claim if result is some(after) { from_id(after.id) == after }
+
   (level, some(rest)) = id.cut('_') else return none
   (letters, some(present)) = rest.cut('_') else return none
 
