@@ -57,3 +57,47 @@ All of it was on the built site in Chromium, and showed nothing wrong.
 - Dragging a whole winding, renaming at 360 by 740, and the buttons' place there on all twelve patterns.
 
 No real phone or other browser was tried.
+
+## 2027-01-08, a second look (adf2889)
+
+No new bug was found. The code hasn't changed since the review above, so its Hint bug is still open.
+
+### For the owner to decide
+
+None of these is counted as a bug. Each was seen on the page.
+
+- **The keys are "round S" only on some keyboards.** With a French (AZERTY) keyboard's key events, on a
+  fresh Spark, the key above S winds down and left, to (-4,3), and the key left of S says "The thread
+  can't go that way." With a German one's, the key below and left of S does nothing. A Russian S works.
+  Should the keys go by their place, and not by their letter?
+- **A kept cloth can't be opened or saved again.** Weave a flawless Eye, start over, open Lozenge and
+  come back. The book says "Woven, 100%", but Save picture can only be had by winding it all again.
+- **Clear doesn't ask, and a reload ends the studio's Undo.** Paint, press Clear and reload. The
+  painting can't be brought back. README.md names this gap.
+- **A drag goes on if the page never hears the button go up.** On Eye, send a mouse press on the knot,
+  no release, and then moves with no button down over (-4,0) and (0,3). Both are wound. The studio's grid
+  paints in the same way. The events were made up, and no real mouse was seen to do this. A context menu
+  might, so try Control-click on a Mac.
+- **`/index.html` says "There's nothing at this address."** That matters if a host sends people there.
+
+### What was tried
+
+This was on the released site in Chromium, but for the first item, and showed nothing else wrong.
+
+- The rules, built as a native program, on 8,550 random Knotty motifs of 13 rows with no blank one, and
+  on the book's Steady and Knotty patterns. A player met the numbers by random routes, or went straight
+  down and then took hints. The dyer never panicked, hints always ended, and none took over 40 ms.
+  On the random routes, whether the free pegs can make a length agreed with listing every route.
+- All twelve patterns, won by hints and then again by one drag, with the sound on and in dark mode. The
+  frame's pixels had each motif's colors, apart from the soft edges. All twelve pictures were saved.
+- About 13,000 random steps that mixed drags, two fingers, keys, buttons, Back and turning the screen,
+  also in the middle of a drag. Nothing panicked.
+- 900 random steps in the studio, by mouse and keys, against a model of the grid, Undo and the link.
+  Also odd names there, and an input method that runs past the limit.
+- Painting and winding on ten screens from 320 by 568 to 1920 by 1080, and double clicks and double taps
+  at a person's pace. On 40 tall motifs at 360 by 740, the buttons stayed in view and no key took 0.2 s.
+- Keys after the focused button is disabled or removed, in a dialog and outside one, and with Ctrl or Alt.
+- Storage that the browser forbids, a restart of the browser, and a tab that's frozen or in the Back cache
+  while another plays. With 300 woven patterns, the page opened in under a second.
+
+No real phone, other browser or screen reader was tried.
