@@ -1,4 +1,4 @@
-import random
+import random { Rng }
 import ./book
 import ./design { fewest_rows, grid_size }
 import ./dyer { Difficulty }
@@ -112,4 +112,45 @@ test "a hint doesn't unwind a blank row that's lined up, though the dyer's start
   game = Game.replay(stripes.puzzle(), [at(-4, 0), at(0, 3), at(9, 6)])
   expect score.percent(game.after([at(-8, 6), at(-4, 9), at(0, 9)])) == 100
   expect Hint.find(game) == :lead_to(at(-8, 6))
+}
+
+// Lines up row after row for as long as it can. On a blank one it goes straight down, which leaves
+// it ever further behind the dyer, or now and then roams far off, over pegs that later rows need.
+fn hurried(pattern: Pattern, edit rng: Rng) -> Game {
+  var game = Game(pattern.puzzle())
+  for row, dyes in pattern.motif.rows {
+    if dyes.any(dye => dye != :undyed) {
+      if game.slack() > pattern.difficulty.longest { break }
+      ways = routes.arriving_at(game.winding, game.puzzle.solution.starts[row])
+      game = game.after(rng.choice(ways) else break)
+      continue
+    }
+
+    for _ in 0..if rng.chance(0.2) { rng.below(20) } else { 0 } {
+      next = game.after([rng.choice(game.reachable()) else break])
+      if next.winding.next_row() == row and routes.shortest(next.winding) is not none {
+        game = next
+      }
+    }
+
+    game = game.after(routes.shortest(game.winding) else break)
+  }
+
+  game
+}
+
+// The time limit is for all of a game's hints together.
+test "hints come promptly and lead to 100%, however many rows are blank and however they're wound" (
+  columns: Columns,
+  seed: u32,
+) {
+  set_time_limit(30s)
+  var rng = random.new(seed)
+  var game =
+    hurried(drawn(grid_size, columns, :knotty, seed, blank_share: each(0.7, 1.0)), edit rng)
+  take_hint(edit game, Hint.find(game) else return)
+  while Hint.find(game) is some(given) {
+    expect given is :lead_to(_)
+    take_hint(edit game, given)
+  }
 }

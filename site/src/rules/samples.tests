@@ -41,11 +41,17 @@ pub fn small_puzzle() -> Puzzle {
 
 pub fn played(moves: [Peg]) -> Game { Game.replay(small_puzzle(), moves) }
 
-// Paints a motif at random, as someone might in the studio. About one row in four is left blank.
-pub fn drawn(rows: Int, columns: Int, difficulty: Difficulty, seed: Int) -> Pattern {
+// Paints a motif at random, as someone might in the studio. Some of its rows are left blank.
+pub fn drawn(
+  rows: Int,
+  columns: Int,
+  difficulty: Difficulty,
+  seed: Int,
+  blank_share: F64 = 0.25,
+) -> Pattern {
   var rng = random.new(seed), drawing = Design()
   for row in 0..rows {
-    if rng.chance(0.25) { continue }
+    if rng.chance(blank_share) { continue }
     for column in 0..columns {
       drawing.paint(Cell { row, column }, Dye.all[rng.below(Dye.all.size)], false)
     }
