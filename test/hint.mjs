@@ -37,4 +37,20 @@ await check("a hint is prompt after each blank row of Borders, and leads to 100%
   await followHints(tab);
 });
 
+// This ends with the slowest of 38,000 hints on random motifs, for a player who roams on blank rows.
+const roamed = "knotty_iig-...-mgm-...-...-iii-...-...-...-...-mim-gom-ioi_Roamed";
+await check("a hint is prompt after every move of a winding that roams", roamed, async tab => {
+  for (const [x, y] of [
+    [-4, 0], [-4, 3], [-8, 6], [-4, 6], [0, 3], [9, 6], [-4, 9], [-4, 15], [-4, 18], [-4, 21], [-4, 24],
+    [-8, 24], [-8, 21], [-8, 18], [-8, 15], [0, 9], [9, 12], [0, 15], [13, 12], [17, 15], [21, 15],
+    [21, 18], [13, 18], [9, 18], [0, 21], [9, 24], [0, 27], [9, 30], [0, 33], [9, 36], [0, 39],
+  ]) {
+    await tab.activate(peg(x, y));
+    await askForHint(tab);
+  }
+
+  assert.equal(await tab.figures(), "10 of 13, 50%");
+  await followHints(tab);
+});
+
 await finish();

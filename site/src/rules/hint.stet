@@ -1,11 +1,19 @@
-// A hint builds on the player's own detours, and asks to unwind no more than it has to.
-import ./frame { Side, knot, starting_side }
+// A hint builds on the player's own detours, and asks to unwind no more than it has to, unless
+// blank rows have left too many ways to weigh.
+import ./frame { knot }
 import ./game { Game }
 import ./peg { Peg }
 import ./puzzle { Puzzle }
-import ./routes { led_along, led_to }
+import ./routes { led_to }
 import ./score
 import ./winding { Winding }
+
+// Short turns into blank rows leave a long one to be made up. One hint tries at most this many
+// moves in looking for such turns.
+const long_turn_tries = 2000
+
+// The routes that one turn has to choose from.
+type Choices = List<List<Peg>>
 
 pub type Hint = lead_to(Peg) | unwind_to(Peg)
 
@@ -16,7 +24,7 @@ pub fn Hint.peg(self) -> Peg {
 }
 
 // Returns none if the picture is already perfect.
-pub fn Hint.find(game: Game) -> Hint? {
+pub fn Hint.find(game: Game, tries: Int = long_turn_tries) -> Hint? {
   claim (result is none) == (score.percent(game) == 100)
 
   // A hint can always be taken: it marks a ringed peg, the knot, or a peg that was chosen earlier.
@@ -24,9 +32,12 @@ pub fn Hint.find(game: Game) -> Hint? {
   claim if result is some(:unwind_to(peg)) { peg == knot or game.moves.has(peg) }
 
   if score.percent(game) == 100 { return none }
-  if winning_move(game) is some(peg) { return :lead_to(peg) }
+  turns = choices_for_turns(game.puzzle)
+  var tries_left = tries
+  if winning_move(game, turns, edit tries_left) is some(peg) { return :lead_to(peg) }
   for kept in reverse 1..game.moves.size {
-    if winning_move(Game.replay(copy game.puzzle, game.moves[..kept])) is not none {
+    unwound = Game.replay(copy game.puzzle, game.moves[..kept])
+    if winning_move(unwound, turns, edit tries_left) is not none {
       return :unwind_to(game.moves[kept - 1])
     }
   }
@@ -34,31 +45,56 @@ pub fn Hint.find(game: Game) -> Hint? {
   :unwind_to(knot)
 }
 
+// For each row, the routes that are as long as the dyer's turn, while every side peg is free.
+fn choices_for_turns(puzzle: Puzzle) -> List<Choices> {
+  var winding = Winding(copy puzzle.solution.frame), turns = List<Choices>()
+  for row in 0..winding.frame.row_count {
+    turns.push(routes.arriving_at(winding, winding.used() + puzzle.turn_length(row)))
+    winding = led_to(winding, winding.goal())
+  }
+
+  turns
+}
+
 // A move after which every row to come can still start where the dyer's did. The wound rows only
 // have to be lined up, which a blank one may be wherever it started.
-fn winning_move(game: Game) -> Peg? {
+fn winning_move(game: Game, turns: [Choices], edit tries: Int) -> Peg? {
   claim if result is some(peg) { game.allows(peg) }
 
   (winding, wanted) = (game.winding, game.puzzle.solution.starts)
   row = winding.next_row()
   if winding.is_finished() or score.rows_lined_up(game) < row { return none }
-  route = try routes.arriving_at(winding, wanted[row]).first_where(it => {
-    next = led_along(copy winding, it)
-    can_finish(game.puzzle, next, :left) and can_finish(game.puzzle, next, :right)
-  })
 
+  // The two sides share no pegs, so each is searched alone.
+  far_side = avoiding(every_other(turns, row + 1), game.moves)
+  this_side = avoiding(every_other(turns, row + 2), game.moves)
+  if not can_make_all(far_side) or not can_make_all(this_side) { return none }
+
+  // A turn that's no longer than the dyer's uses no tries, so a hint always leads on from the knot.
+  found = if game.slack() <= game.puzzle.turn_length(row) {
+    routes.arriving_at(winding, wanted[row])
+  } else {
+    routes.first_arriving_at(winding, wanted[row], edit tries)
+  }
+
+  route = try found.first_where(it => can_make_all(avoiding(this_side, it)))
   route[0]
 }
 
-// The two sides share no pegs, so each is searched alone, with straight turns on the other. That's
-// far quicker than trying every pairing of their detours.
-fn can_finish(puzzle: Puzzle, winding: Winding, side: Side) -> Bool {
-  if winding.is_finished() { return true }
-  row = winding.next_row()
-  if starting_side(row) != side {
-    return can_finish(puzzle, led_to(copy winding, winding.goal()), side)
-  }
+fn every_other(turns: [Choices], first: Int) -> List<Choices> {
+  var chosen = List<Choices>()
+  for row in first..turns.size by 2 { chosen.push(turns[row]) }
+  chosen
+}
 
-  choices = routes.arriving_at(winding, winding.used() + puzzle.turn_length(row))
-  choices.any(route => can_finish(puzzle, led_along(copy winding, route), side))
+fn avoiding(turns: [Choices], taken: [Peg]) -> List<Choices> {
+  turns.map(choices => choices.filter(route => not route.any(peg => taken.has(peg))))
+}
+
+// Whether each turn can take one of its routes, with no peg in two. The turn with the fewest goes
+// first, so one that has none left ends the search at once, however far down the frame it is.
+fn can_make_all(turns: [Choices]) -> Bool {
+  if turns.is_empty() { return true }
+  sorted = turns.sorted_by(choices => choices.size)
+  sorted[0].any(route => can_make_all(avoiding(sorted[1..], route)))
 }

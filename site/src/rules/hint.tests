@@ -2,6 +2,8 @@ import random { Rng }
 import ./book
 import ./design { fewest_rows, grid_size }
 import ./dyer { Difficulty }
+import ./frame { Side, starting_side }
+import ./routes { led_along }
 import ./samples { at, drawn, played }
 import ./pattern { Pattern }
 
@@ -152,5 +154,75 @@ test "hints come promptly and lead to 100%, however many rows are blank and howe
   while Hint.find(game) is some(given) {
     expect given is :lead_to(_)
     take_hint(edit game, given)
+  }
+}
+
+test "however soon a hint stops weighing long turns, it unwinds once at most and leads to 100%" (
+  columns: Columns,
+  level: Difficulty,
+  seed: u32,
+  tries: u8,
+) {
+  set_time_limit(120s)
+  var rng = random.new(seed)
+  var game = hurried(drawn(7, columns, level, seed, blank_share: 0.7), edit rng)
+  take_hint(edit game, Hint.find(game, tries: tries) else return)
+  while Hint.find(game, tries: tries) is some(given) {
+    expect given is :lead_to(_)
+    take_hint(edit game, given)
+  }
+}
+
+// A slow model, which takes the turns in order and has no limit.
+fn plain_hint(game: Game) -> Hint {
+  if plain_move(game) is some(peg) { return :lead_to(peg) }
+  for kept in reverse 1..game.moves.size {
+    if plain_move(Game.replay(game.puzzle, game.moves[..kept])) is not none {
+      return :unwind_to(game.moves[kept - 1])
+    }
+  }
+
+  :unwind_to(knot)
+}
+
+fn plain_move(game: Game) -> Peg? {
+  (winding, row) = (game.winding, game.winding.next_row())
+  if winding.is_finished() or score.rows_lined_up(game) < row { return none }
+  route = try routes.arriving_at(winding, game.puzzle.solution.starts[row]).first_where(it => {
+    [Side.left, :right].all(side => can_finish(game.puzzle, led_along(winding, it), side))
+  })
+
+  route[0]
+}
+
+fn can_finish(puzzle: Puzzle, winding: Winding, side: Side) -> Bool {
+  if winding.is_finished() { return true }
+  row = winding.next_row()
+  if starting_side(row) != side {
+    return can_finish(puzzle, led_to(winding, winding.goal()), side)
+  }
+
+  choices = routes.arriving_at(winding, winding.used() + puzzle.turn_length(row))
+  choices.any(route => can_finish(puzzle, led_along(winding, route), side))
+}
+
+test "with no blank row, a hint is just the model's, and its limit plays no part" (
+  rows: Rows,
+  columns: Columns,
+  level: Difficulty,
+  seed: u32,
+) {
+  set_time_limit(120s)
+  pattern = drawn(rows, columns, level, seed, blank_share: 0.0)
+  if pattern.motif.rows.any(dyes => dyes.all(dye => dye == :undyed)) { return }
+  var game = Game(pattern.puzzle()), rng = random.new(seed)
+  for _ in 0..60 {
+    given = Hint.find(game, tries: 0) else break
+    expect given == plain_hint(game)
+    if rng.chance(0.3) and rng.choice(game.reachable()) is some(peg) {
+      game.lead(peg)
+    } else {
+      take_hint(edit game, given)
+    }
   }
 }

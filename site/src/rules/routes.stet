@@ -43,8 +43,15 @@ pub fn shortest(winding: Winding) -> List<Peg>? {
   none
 }
 
-// Every route that starts the next row when exactly `start` units of thread have been used.
+// Every route that starts the next row when exactly `start` units of thread have been used. Only
+// ask this of a short turn, since a long one may have millions.
 pub fn arriving_at(winding: Winding, start: Int) -> List<List<Peg>> {
+  var tries = Int.max_value()
+  first_arriving_at(winding, start, edit tries)
+}
+
+// The first of those routes, as far as the search gets. Each move to a side peg uses up one try.
+pub fn first_arriving_at(winding: Winding, start: Int, edit tries: Int) -> List<List<Peg>> {
   claim every route in result {
     route.first() is some(peg) and can_reach_by(winding, peg, start)
   }
@@ -56,8 +63,11 @@ pub fn arriving_at(winding: Winding, start: Int) -> List<List<Peg>> {
     slack = start - winding.used() - length
     if peg == goal {
       if slack == 0 { routes.push([peg]) }
-    } else if is_within(peg, goal, slack) {
-      for rest in arriving_at(led_to(copy winding, peg), start) { routes.push([peg] + rest) }
+    } else if tries > 0 and is_within(peg, goal, slack) {
+      tries -= 1
+      for rest in first_arriving_at(led_to(copy winding, peg), start, edit tries) {
+        routes.push([peg] + rest)
+      }
     }
   }
 
