@@ -25,7 +25,7 @@ async function followHints(tab) {
 }
 
 await check("a hint is prompt after each blank row of Borders, and leads to 100%", borders, async tab => {
-  for (const [x, y] of [[-4, 0], [-4, 3], [-8, 6], [-8, 3], [-4, 6], [0, 3]]) await tab.activate(peg(x, y));
+  await tab.wind([[-4, 0], [-4, 3], [-8, 6], [-8, 3], [-4, 6], [0, 3]]);
   assert.match(await askForHint(tab), /^Try the flashing peg/);
   for (let row = 2; row <= 12; row++) {
     await tab.press("x");

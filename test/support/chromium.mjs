@@ -1,5 +1,5 @@
 // Drives the built site in Chromium, for what a page test can't do: time a step by the real clock,
-// or send events just as some device would.
+// fill the storage to the last character, or send events just as some device would.
 import { spawn, spawnSync } from "node:child_process";
 import { existsSync, mkdtempSync, readFileSync, rmSync } from "node:fs";
 import { createServer } from "node:http";
@@ -46,6 +46,7 @@ function call(method, params = {}, sessionId) {
   });
 }
 
+export const spark = "gentle_.i.-imi-.i._Spark";
 export const peg = (x, y) => `.peg[transform='translate(${x} ${y})']`;
 
 class Tab {
@@ -90,6 +91,16 @@ class Tab {
     return this.run(it => {
       document.querySelector(it).dispatchEvent(new MouseEvent("click", { bubbles: true }));
     }, selector);
+  }
+
+  async clickButton(label) {
+    await this.run(it => {
+      [...document.querySelectorAll("button")].find(button => button.textContent === it).click();
+    }, label);
+  }
+
+  async wind(pegs) {
+    for (const [x, y] of pegs) await this.activate(peg(x, y));
   }
 
   // `key` is what's marked on a key, and `code` is its place.
