@@ -68,4 +68,56 @@ for (const room of [0, 25, 45, 200]) {
   });
 }
 
+// Puts Spark's saved work under another name, in storage that holds nothing else.
+async function startAs(tab, saved, name, twin) {
+  await tab.run((saved, from, to, twin) => {
+    localStorage.clear();
+    for (const [slot, work] of Object.entries(saved)) {
+      const emptyTwin = twin && slot === "windings" ? { [twin]: [] } : {};
+      localStorage[slot] = JSON.stringify({ [to]: work[from], ...emptyTwin });
+    }
+  }, saved, spark, named(name), twin);
+  await tab.visit(named(name));
+}
+
+function stored(tab) {
+  return tab.run(() => Object.fromEntries(["windings", "chalk", "cloths"].map(it => [it, JSON.parse(localStorage[it])])));
+}
+
+// Chalks a peg and winds one, when there's no room to save either.
+async function workUnsaved(tab) {
+  await tab.press("s");
+  await tab.press("Backspace", "Backspace");
+  await leaveRoom(tab, 0);
+  for (const key of "asd") await tab.press(key);
+}
+
+await check("however little room is left, a renaming is saved whole or not at all", spark, async tab => {
+  await workOnSpark(tab);
+  const saved = await stored(tab);
+  for (const [from, to] of [["Spark", shawl], [shawl, "Spark"]]) {
+    for (const situation of ["plain", "an empty twin", "unsaved work"]) {
+      for (const room of [0, 20, 40, 60, 90]) {
+        const where = `from ${from}, with ${situation} and room for ${room}`;
+        await startAs(tab, saved, from, situation === "an empty twin" && named(to));
+        if (situation === "unsaved work") await workUnsaved(tab);
+        await leaveRoom(tab, room);
+        const before = await shown(tab);
+        const isRenamed = await rename(tab, to);
+        const after = isRenamed ? { ...before, id: named(to), book: [to, "Woven, 100%"] } : before;
+        assert.deepEqual(await shown(tab), after, `the page changed, ${where}`);
+        for (const [slot, work] of Object.entries(await stored(tab))) {
+          const ids = Object.keys(work).filter(id => work[id].length !== 0);
+          assert.deepEqual(ids, [after.id], `${slot} has the wrong name, ${where}`);
+        }
+
+        assert.ok(isRenamed || room < 90, `it was refused, ${where}`);
+        if (!isRenamed && situation === "unsaved work") continue;
+        await tab.visit(after.id);
+        assert.deepEqual(await shown(tab), after, `a reload changed it, ${where}`);
+      }
+    }
+  }
+});
+
 await finish();
