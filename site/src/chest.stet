@@ -7,9 +7,13 @@ import ./rules/rekey { rekey }
 
 live saved = storage.slot("cloths", Map<Text, StoredCloth>())
 
+pub live has_failed = @saved.has_failed
+
 pub fn cloth_for(pattern: Pattern) -> Cloth? { find_kept(@saved.value, pattern.id, pattern.motif) }
 
 pub fn keep(id: Str, cloth: Cloth) { @saved.change(it => keep_best(edit it, id, cloth)) }
+
+pub fn save_again() { @saved.change(_ => {}) }
 
 pub fn move(from: Str, to: Str) { @saved.change(it => rekey(edit it, from, to)) }
 

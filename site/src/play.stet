@@ -125,18 +125,47 @@ pub fn is_taken(renamed: Pattern) -> Bool {
 }
 
 // Moves all that's saved of the pattern on the frame to its new id, and goes to that address.
-pub fn rename(renamed: Pattern) {
+// Returns false, and leaves the pattern as it was, if that id is taken or the move can't be saved.
+pub fn rename(renamed: Pattern) -> Bool {
   (from, to) = (copy @pattern.id, renamed.id)
-  if to == from or is_taken(renamed) { return }
-  @windings.change(it => {
-    rekey(edit it, from, to)
-    if not it.has(to) { it[to] = [] }
-  })
-
-  @chalkings.change(it => rekey(edit it, from, to))
-  chest.move(from, to)
+  if to == from { return true }
+  if not save_again() or is_taken(renamed) or not move_work(from, to) { return false }
   router.replace("/?pattern={to}")
   Window.scroll_to("top")  // On a phone, the name is well below the frame.
+  true
+}
+
+// Saves whatever there was no room for earlier. Returns false if there still isn't.
+fn save_again() -> Bool {
+  chest.save_again()
+  @chalkings.change(_ => {})
+  @windings.change(_ => {})
+  not (chest.has_failed or @chalkings.has_failed or @windings.has_failed)
+}
+
+// The slots are saved one by one, so if one doesn't fit, they're put back in the opposite order.
+// With no unsaved work in them, each then needs only the room that it had a moment ago. The
+// windings go last, since they list the book, and merging a twin frees room that could be taken.
+fn move_work(from: Str, to: Str) -> Bool {
+  (chalk_before, windings_before) = (copy @chalkings.value, copy @windings.value)
+  chest.move(from, to)
+  if not chest.has_failed {
+    @chalkings.change(it => rekey(edit it, from, to))
+    if not @chalkings.has_failed {
+      @windings.change(it => {
+        rekey(edit it, from, to)
+        if not it.has(to) { it[to] = [] }
+      })
+
+      if not @windings.has_failed { return true }
+      @windings.set(windings_before)
+    }
+
+    @chalkings.set(chalk_before)
+  }
+
+  chest.move(to, from)
+  false
 }
 
 pub fn point_at(peg: Peg?) { @pointed_at = peg }

@@ -19,8 +19,10 @@ pub view Rename() {
 
 view NameDialog(on.close) {
   var typed = play.pattern.name
+  var unsaved_id: Text? = none
   live renamed = design.renamed(play.pattern.id, @typed)
   live is_taken = @renamed is some(it) and play.is_taken(it)
+  live has_failed = @renamed is some(it) and it.id == @unsaved_id
 
   // A field's own maxlength would count 🧵 as two characters, and count the spaces round a name.
   fn take_typing(text: Str, event: TextEvent) {
@@ -31,8 +33,8 @@ view NameDialog(on.close) {
   }
 
   fn save() {
-    play.rename(@renamed else return)
-    on.close()
+    pattern = @renamed else return
+    if play.rename(pattern) { on.close() } else { @unsaved_id = pattern.id }
   }
 
   <dialog.Dialog aria-label="Rename this pattern" on.close={on.close()}>
@@ -48,9 +50,11 @@ view NameDialog(on.close) {
           on.compositionend={take_typing(value, event)}
         />
       </label>
-      <p role="status" class={if @is_taken { "danger" } else { "muted" }}>
+      <p role="status" class={if @is_taken or @has_failed { "danger" } else { "muted" }}>
         if @is_taken {
           "This very puzzle already has work under that name. Choose another."
+        } else if @has_failed {
+          "The new name couldn't be saved on this device, so the pattern keeps its old one."
         } else {
           "A name has 1 to {longest_name} characters. Links that you've sent go on working."
         }

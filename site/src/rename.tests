@@ -275,19 +275,34 @@ test "Back skips the old name, and closes the dialog without renaming anything" 
   expect listed(tab) == ["Ember: Gentle"]
 }
 
-test "when nothing can be saved, the work goes on under the new name and stays saved under the old" {
+test "when nothing can be saved, the page says so, and the pattern stays as it was in every tab" {
   set_time_limit(120s)
-  tab = open_tab(bar)
+  (tab, second) = (open_tab(bar), open_tab(bar))
   for key in "x s x".words() { tab.press(key) }
   tab.set_storage_full(true)
+  before = game_shown(tab)
   rename(tab, "A longer name")
-  expect heading(tab) == "A longer name"
-    and cord(tab) == "M0 0L0 3"
-    and chalk(tab) == ["2: M3 3L3 6"]
-  later = open_tab(bar)
-  expect listed(later) == ["Bar: Gentle"]
-    and cord(later) == cord(tab)
-    and chalk(later) == chalk(tab)
+  expect tab.has_text(css("dialog"), "The new name couldn't be saved")
+  tab.click("Cancel")
+  expect game_shown(tab) == before and tab.is_enabled("Undo")
+  for it in [tab, second, open_tab(bar)] {
+    expect it.address() == bar and listed(it) == ["Bar: Gentle"]
+    expect cord(it) == "M0 0L0 3" and chalk(it) == ["2: M3 3L3 6"]
+  }
+}
+
+test "a refused name can be saved once there's room, along with work that had none" {
+  set_time_limit(120s)
+  tab = open_tab(bar)
+  tab.set_storage_full(true)
+  for key in "x s x".words() { tab.press(key) }
+  rename(tab, "Rod")
+  expect heading(tab) == "Bar" and cord(tab) == "M0 0L0 3"
+  tab.set_storage_full(false)
+  tab.click("Save")
+  tab.reload()
+  expect listed(tab) == ["Rod: Gentle"] and heading(tab) == "Rod"
+  expect cord(tab) == "M0 0L0 3" and chalk(tab) == ["2: M3 3L3 6"]
 }
 
 test "a name has room for 24 characters of any kind, typed or pasted, and a 25th isn't taken" {
