@@ -82,6 +82,11 @@ class Tab {
     return (await this.texts(".caption")).join("");
   }
 
+  // The path of the thread that's on the side pegs.
+  cord() {
+    return this.attribute(".twist", "d");
+  }
+
   async figures() {
     return (await this.texts(".summary dd")).join(", ");
   }
