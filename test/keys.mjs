@@ -29,4 +29,31 @@ await check("on a German keyboard, Y steers, and Z only undoes and redoes", spar
   }
 });
 
+// The three rows of letter keys, from left to right.
+const layouts = {
+  English: "qwertyuiop asdfghjkl; zxcvbnm,./",
+  French: "azertyuiop qsdfghjklm wxcvbn,;:!",
+  German: "qwertzuiop asdfghjklö yxcvbnm,.-",
+  Dvorak: "',.pyfgcrl aoeuidhtns ;qjkxbmwvz",
+  Russian: "йцукенгшщз фывапролдж ячсмитьбю.",
+};
+const signs = { ";": "Semicolon", ",": "Comma", ".": "Period", "/": "Slash" };
+
+// The idle keys, then a move in each direction, and then chalk, a hint and Follow the chalk.
+const typed = "rtyuiopgjkl;vbnm,./" + "azcedxxqxxzw" + "scshf";
+
+let inEnglish;
+for (const [language, letters] of Object.entries(layouts)) {
+  await check(`each key does on a ${language} keyboard what its place does in English`, "eye", async tab => {
+    const seen = [];
+    for (const english of typed) {
+      await tab.press(letters[layouts.English.indexOf(english)], signs[english] ?? `Key${english.toUpperCase()}`);
+      seen.push(`${english}: ${await tab.cord()} ${await tab.caption()}`);
+    }
+
+    inEnglish ??= seen;
+    assert.deepEqual(seen, inEnglish);
+  });
+}
+
 await finish();
