@@ -29,6 +29,13 @@ await check("on a German keyboard, Y steers, and Z only undoes and redoes", spar
   }
 });
 
+await check("a key with no place goes by its letter, and Backspace works from any", spark, async tab => {
+  await tab.press("a", "");
+  assert.equal(await tab.cord(), "M0 0L-4 0");
+  await tab.press("Backspace", "CapsLock");
+  assert.equal(await tab.cord(), "");
+});
+
 // The three rows of letter keys, from left to right.
 const layouts = {
   English: "qwertyuiop asdfghjkl; zxcvbnm,./",
@@ -40,7 +47,7 @@ const layouts = {
 const signs = { ";": "Semicolon", ",": "Comma", ".": "Period", "/": "Slash" };
 
 // The idle keys, then a move in each direction, and then chalk, a hint and Follow the chalk.
-const typed = "rtyuiopgjkl;vbnm,./" + "azcedxxqxxzw" + "scshf";
+const typed = "rtyuiopgjkl;vbnm,./" + "azcedxxqxxzw" + "szwcshf";
 
 let inEnglish;
 for (const [language, letters] of Object.entries(layouts)) {

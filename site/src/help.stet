@@ -30,6 +30,10 @@ pub view Help(on.close) {
       "motif or a wound strand is dyed, and is the share of those that you've wound in the right "
       "color. Any finished winding can be woven."
     </p>
+    <p>
+      "You can also steer with the eight keys round S. Those, and S, H and F, go by their places on "
+      "an English (QWERTY) keyboard, whatever letters are on yours. Undo and Redo go by the letter Z."
+    </p>
     <details>
       <summary>"Keys"</summary>
       <shortcuts.Sheet commands={keys.commands}/>

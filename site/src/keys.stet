@@ -1,4 +1,5 @@
-// The keyboard. The eight keys round S point the way that the thread goes.
+// The keyboard. The eight keys round S point the way that the thread goes. A plain letter here
+// stands for its place on an English keyboard.
 import widgets/shortcuts { Command }
 import ./play
 import ./rules/direction { Direction }
@@ -29,7 +30,7 @@ fn steer(direction: Direction, take keys: shortcuts.Keys) -> Command<Deed> {
 var listener = shortcuts.Listener()
 
 pub fn press(event: KeyEvent) {
-  match @listener.press(event, commands) else return {
+  match @listener.press(by_place(event), commands) else return {
     :go(direction) => play.steer(direction)
     :unwind => play.unwind_last_move()
     :undo => play.step_back()
@@ -38,4 +39,12 @@ pub fn press(event: KeyEvent) {
     :chalk => play.toggle_chalking()
     :follow => play.follow_chalk()
   }
+}
+
+// The press as an English keyboard would send it. Undo and Redo go by their letter, as they do in
+// other programs, and so does a keyboard that gives no place, as one on a screen may not.
+fn by_place(event: KeyEvent) -> KeyEvent {
+  has_place = event.code is not "" | "Unidentified"
+  if event.ctrl or event.meta or event.key == "Backspace" or not has_place { return event }
+  KeyEvent { ..event, key: event.code.strip_prefix("Key")?.lower_ascii() else "Unidentified" }
 }

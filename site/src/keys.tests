@@ -36,6 +36,13 @@ test "keys don't move the thread while the help is open" {
   expect row_heads(tab) == "9 11 15 9 13"
 }
 
+test "the help says that the keys go by their places" {
+  set_time_limit(120s)
+  tab = open_tab("/")
+  tab.click("How to play")
+  expect tab.has_text(css("dialog"), "go by their places on an English (QWERTY) keyboard")
+}
+
 test "a hint to unwind can be taken with the keys, when there's nothing to undo" {
   set_time_limit(120s)
   (tab, marked) = (open_tab("/"), css(".peg:has(.beacon)"))
