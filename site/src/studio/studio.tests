@@ -167,3 +167,27 @@ test "the grid leaves a finger room to scroll the dialog, on a phone that's held
     expect tab.bounding_box(css("#grid")).height <= tab.bounding_box(css(".studio")).height - 40.0
   }
 }
+
+fn paint_three_rows(tab: BrowserTab) {
+  tab.click("Dye your own")
+  for key in "space down space down space".words() { tab.press_in(css("#grid"), key) }
+}
+
+fn dyed_name(tab: BrowserTab) -> Text {
+  tab.click("Dye the thread")
+  tab.texts(css(".summary h2")).join("")
+}
+
+test "a name has room for 24 characters of any kind, and the spaces round it don't count" {
+  set_time_limit(120s)
+  tab = open_tab("/")
+  paint_three_rows(tab)
+  tab.type("Name", "🧵".repeat(25))
+  expect tab.value("Name") == "🧵".repeat(24)
+  expect dyed_name(tab) == "🧵".repeat(24)
+
+  tab.click("Dye your own")
+  tab.type("Name", "")
+  tab.paste("Name", "  Grandmother's best shawl")
+  expect dyed_name(tab) == "Grandmother's best shawl"
+}
