@@ -191,3 +191,29 @@ test "a name has room for 24 characters of any kind, and the spaces round it don
   tab.paste("Name", "  Grandmother's best shawl")
   expect dyed_name(tab) == "Grandmother's best shawl"
 }
+
+// Characters of one to four bytes, and spaces that are ASCII, wider or unseen.
+const letters: List<Text> = ["n", "é", "織", "🧵", "a b"]
+const spaces: List<Text> = ["", " ", "\u{a0}", "\u{3000} ", "\u{feff}"]
+
+test "whatever is pasted and then typed, the studio makes of it just what Rename does" {
+  set_time_limit(240s)
+  var rng = random.new(each(0..12))
+  body = List.filled_by([0, 12, 20, 24][rng.below(4)], _ => letters[rng.below(letters.size)])
+  text = "{spaces[rng.below(spaces.size)]}{body.join("")}{spaces[rng.below(spaces.size)]}"
+  (studio, renaming) = (open_tab("/"), open_tab("/?pattern=gentle_i-i-i_Bar", browser: "another"))
+  paint_three_rows(studio)
+  renaming.click("Rename")
+  for tab in [studio, renaming] {
+    tab.type("Name", "")
+    tab.paste("Name", text)
+    if not body.is_empty() {
+      for key in "left left x y".words() { tab.press(key) }
+    }
+  }
+
+  expect studio.value("Name") == renaming.value("Name")
+  renaming.press("enter")
+  expected = if body.is_empty() { "My motif" } else { renaming.texts(css(".summary h2"))[0] }
+  expect dyed_name(studio) == expected
+}
