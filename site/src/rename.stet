@@ -1,5 +1,6 @@
 // The button that renames a painted pattern, and the dialog that it opens.
 import widgets/dialog
+import ./name_field { NameField }
 import ./play
 import ./rules/design { longest_name }
 
@@ -24,14 +25,6 @@ view NameDialog(on.close) {
   live is_taken = @renamed is some(it) and play.is_taken(it)
   live has_failed = @renamed is some(it) and it.id == @unsaved_id
 
-  // A field's own maxlength would count 🧵 as two characters, and count the spaces round a name.
-  fn take_typing(text: Str, event: TextEvent) {
-    caret = event.selection?.1 else text.size
-    kept = design.fitted(text[..caret], text[caret..])
-    @typed = "{kept}{text[caret..]}"
-    if kept.size < caret { Window.place_caret("new-name", kept) }
-  }
-
   fn save() {
     pattern = @renamed else return
     if play.rename(pattern) { on.close() } else { @unsaved_id = pattern.id }
@@ -39,17 +32,7 @@ view NameDialog(on.close) {
 
   <dialog.Dialog aria-label="Rename this pattern" on.close={on.close()}>
     <form on.submit={save()}>
-      <label>
-        "Name"
-        <input
-          id="new-name"
-          autofocus
-          autocomplete="off"
-          value={@typed}
-          on.input={if event.is_composing { @typed = value } else { take_typing(value, event) }}
-          on.compositionend={take_typing(value, event)}
-        />
-      </label>
+      <NameField id="new-name" autofocus autocomplete="off" text={@typed} on.type={@typed = value}/>
       <p role="status" class={if @is_taken or @has_failed { "danger" } else { "muted" }}>
         if @is_taken {
           "This very puzzle already has work under that name. Choose another."

@@ -50,7 +50,7 @@ pub fn Design.to_pattern(self, name: Str, difficulty: Difficulty) -> Pattern? {
   (top, bottom) = (try rows.first(), try rows.last())
   (left, right) = (try columns.first(), try columns.last())
   letters = @rows[top..bottom + 1].map(row => row[left..right + 1].map(dye => dye.letter).join(""))
-  title = if name.is_blank() { "My motif" } else { name.trim() }
+  title = if name.is_blank() { "My motif" } else { unicode.trim(name) }
   from_id("{difficulty.name}_{letters.join("-")}_{title}")
 }
 

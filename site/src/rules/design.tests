@@ -101,6 +101,17 @@ test "any name of 1 to 24 characters gives the same puzzle, and a link to it" (
   expect pattern.puzzle() == from_id(id)?.puzzle()
 }
 
+test "whatever the field takes names a design as it would rename one, or else is My motif" (
+  typed: Text,
+) {
+  var design = Design()
+  for row in 0..3 { design.paint(Cell { row, column: 0 }, :indigo, false) }
+  pasted = "\u{a0}{typed}\u{3000}"
+  name = fitted(pasted, "")
+  expected = renamed("gentle_i-i-i_Bar", name) else from_id("gentle_i-i-i_My motif")
+  expect design.to_pattern(name, :gentle) == expected
+}
+
 test "typing is taken up to the 24th character of the name, and spaces round it don't count" {
   (twenty, threads) = ("n".repeat(20), "🧵".repeat(24))
   expect fitted("", "") == "" and fitted("{twenty}abcd", "") == "{twenty}abcd"

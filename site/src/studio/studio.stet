@@ -1,7 +1,8 @@
 // The dialog in which to paint a motif, and have a thread dyed for it.
 import widgets/dialog
+import ../name_field { NameField }
 import ../play
-import ../rules/design { fewest_rows, longest_name }
+import ../rules/design { fewest_rows }
 import ../rules/dyer { Difficulty }
 import ../rules/thread { Dye }
 import ./draft
@@ -41,15 +42,12 @@ pub view Studio(edit is_open: Bool) {
           <button type="button" on.click={draft.clear()}>"Clear"</button>
         </div>
         <label><input type="checkbox" role="switch" checked={edit @is_mirrored}/>"Mirror"</label>
-        <label>
-          "Name"
-          <input
-            maxlength={longest_name}
-            placeholder="My motif"
-            value={draft.name}
-            on.input={draft.rename(value)}
-          />
-        </label>
+        <NameField
+          id="draft-name"
+          placeholder="My motif"
+          text={draft.name}
+          on.type={draft.rename(value)}
+        />
         <label>
           "Detours"
           <select value={edit @difficulty}>
