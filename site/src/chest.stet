@@ -13,7 +13,9 @@ pub fn cloth_for(pattern: Pattern) -> Cloth? { find_kept(@saved.value, pattern.i
 
 pub fn keep(id: Str, cloth: Cloth) { @saved.change(it => keep_best(edit it, id, cloth)) }
 
-pub fn save_again() { @saved.change(_ => {}) }
+pub fn save_again() {
+  @saved.change(_ => {})
+}
 
 pub fn move(from: Str, to: Str) { @saved.change(it => rekey(edit it, from, to)) }
 

@@ -62,8 +62,8 @@ pub fn release(event: PointerEvent) {
   cancel()
 }
 
-pub fn interrupt(event: PointerEvent) {
-  if @grip?.pointer == event.id { cancel() }
+pub fn interrupt(pointer: Int) {
+  if @grip?.pointer == pointer { cancel() }
 }
 
 pub fn cancel() {

@@ -1,4 +1,5 @@
 // The frame, with its pegs and its thread.
+import ../hovering
 import ../play
 import ../preferences
 import ../rules/frame { Side, starting_side }
@@ -44,6 +45,7 @@ pub view Loom() {
 view PegFrame() {
   live board = Board.around(play.frame)
   live side = side_to_show()
+  live mouse = hovering.watch(on.move: hand.interrupt(value))
 
   // A drag mustn't carry over from one frame to the next.
   task let_go {
@@ -65,7 +67,7 @@ view PegFrame() {
       aria-label="The frame"
       on.pointermove={hand.move(@board.locate(event), event)}
       on.pointerup={hand.release(event)}
-      on.pointercancel={hand.interrupt(event)}
+      on.pointercancel={hand.interrupt(event.id)}
     >
       <Picture
         puzzle={play.puzzle}

@@ -1,5 +1,6 @@
 // The grid to paint on, by pointer or by the arrow keys and Space.
 import ../drawing/shapes { MotifCells }
+import ../hovering
 import ../rules/design { Cell, Position, grid_size }
 import ../rules/motif { cell_width }
 import ../rules/thread { Dye }
@@ -13,6 +14,11 @@ pub view Grid(dye: Dye, is_mirrored: Bool) {
 
   // A stroke belongs to the pointer that began it, and any other is ignored until it ends.
   var painter: Int? = none
+  live mouse = hovering.watch(on.move: end_stroke(value))
+
+  fn end_stroke(pointer: Int) {
+    if @painter == pointer { @painter = none }
+  }
 
   // A quick pointer skips cells, so each one is joined to the one before.
   fn paint_under(event: PointerEvent) {
@@ -44,8 +50,8 @@ pub view Grid(dye: Dye, is_mirrored: Bool) {
       paint_under(event)
     }
     on.pointermove={if @painter == event.id { paint_under(event) }}
-    on.pointerup={if @painter == event.id { @painter = none }}
-    on.pointercancel={if @painter == event.id { @painter = none }}
+    on.pointerup={end_stroke(event.id)}
+    on.pointercancel={end_stroke(event.id)}
     on.keydown.up.prevent={move_cursor(-1, 0)}
     on.keydown.down.prevent={move_cursor(1, 0)}
     on.keydown.left.prevent={move_cursor(0, -1)}
