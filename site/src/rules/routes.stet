@@ -46,6 +46,10 @@ pub fn shortest(winding: Winding) -> List<Peg>? {
 // Every route that starts the next row when exactly `start` units of thread have been used. Only
 // ask this of a short turn, since a long one may have millions.
 pub fn arriving_at(winding: Winding, start: Int) -> List<List<Peg>> {
+  claim every route in result {
+    route.first() is some(peg) and can_reach_by(winding, peg, start)
+  }
+
   var tries = Int.max_value()
   first_arriving_at(winding, start, edit tries)
 }
