@@ -1,5 +1,8 @@
 # Reviews
 
+The owner has since answered all that's below. Hint, renaming with little storage, the keys' places and
+the drag with no button down were mended, and the rest stays as it is. README.md says what holds today.
+
 ## 2027-01-08, after renaming (c3858cd)
 
 One bug was found. A peg is (across, down), with the knot at (0,0).
