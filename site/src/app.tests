@@ -1,5 +1,5 @@
 import test_tabs { css, open_tab, wait }
-import ./steps { caption, cord, drawn_bands, eye_moves, figures, peg, row_heads, wind }
+import ./steps { caption, cord, drawn_bands, eye_moves, figures, peg, press_keys, row_heads, wind }
 
 with test_tabs
 
@@ -88,7 +88,7 @@ test "the page talks a player through a whole winding" {
 test "the caption keeps up on a crowded frame, however much thread is to be made up" {
   set_time_limit(120s)
   tab = open_tab("/?pattern=knotty_i-o-m-m-o-.-i-.-m-.-o-o-m_Crowded")
-  for _ in 0..12 { tab.press("x") }
+  press_keys(tab, "x ".repeat(12))
   expect caption(tab) == "The free pegs can't make 245. Unwind, or let it blur."
 }
 

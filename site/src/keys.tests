@@ -1,19 +1,21 @@
 import test_tabs { css, open_tab }
-import ./steps { caption, cord, eye_moves, figures, game_shown, row_heads, wind }
+import ./steps {
+  caption, cord, eye_keys, eye_moves, figures, game_shown, press_keys, row_heads, wind,
+}
 
 with test_tabs
 
 test "the first pattern can be wound and woven with the keys alone" {
   set_time_limit(120s)
   tab = open_tab("/")
-  for key in "a c d x a a x e d z z x e enter".words() { tab.press(key) }
+  press_keys(tab, "{eye_keys} enter")
   expect caption(tab).starts_with("A flawless cloth")
 }
 
 test "a direction with no peg winds nothing, and keys undo, redo and ask for a hint" {
   set_time_limit(120s)
   tab = open_tab("/")
-  for key in ["w", "a", "c", "control+z"] { tab.press(key) }
+  press_keys(tab, "w a c control+z")
   expect row_heads(tab) == "5 11 15 9 13"
   tab.press("control+shift+z")
   tab.press("h")
@@ -46,7 +48,7 @@ test "the help says that the keys go by their places" {
 test "a hint to unwind can be taken with the keys, when there's nothing to undo" {
   set_time_limit(120s)
   (tab, marked) = (open_tab("/"), css(".peg:has(.beacon)"))
-  for key in "a c d w".words() { tab.press(key) }
+  press_keys(tab, "a c d w")
   tab.reload()
   tab.press("h")
   expect caption(tab).ends_with("Choose the flashing peg to unwind to it.")
@@ -78,14 +80,14 @@ test "the keys can unwind a saved winding to every peg that a click can" {
 test "H and W leave a flawless cloth where it is" {
   set_time_limit(120s)
   tab = open_tab("/")
-  for key in "a c d x a a x e d z z x e enter h w".words() { tab.press(key) }
+  press_keys(tab, "{eye_keys} enter h w")
   expect tab.count(css(".cloth")) == 1 and caption(tab).starts_with("A flawless cloth")
 }
 
 test "H goes back from a flawed cloth to the frame, and gives a hint" {
   set_time_limit(120s)
   tab = open_tab("/")
-  for key in "a c d x a a x e d z x enter".words() { tab.press(key) }
+  press_keys(tab, "a c d x a a x e d z x enter")
   expect figures(tab) == "4 of 5, 76%" and tab.count(css(".cloth")) == 1
   tab.press("h")
   expect tab.count(css(".cloth")) == 0 and tab.count(css(".beacon")) == 1
@@ -97,9 +99,8 @@ test "a key does nothing whenever its button is disabled" {
   tab = open_tab("/")
 
   // These leave a fresh frame, a hint, a flawless winding, its cloth, and a flawed cloth.
-  flawless = "a c d x a a x e d z z x e"
-  openings: List<Text> = ["", "a c h", flawless, "{flawless} enter", "x x x x x enter"]
-  for key in openings[each(0..5)].words() { tab.press(key) }
+  openings: List<Text> = ["", "a c h", eye_keys, "{eye_keys} enter", "x x x x x enter"]
+  press_keys(tab, openings[each(0..5)])
 
   // A refusal would be lost if a key so much as tidied the frame.
   if tab.count(css("#frame")) == 1 { wind(tab, [(-8, 3)]) }
@@ -126,14 +127,14 @@ test "a direction with no peg says so, until the next move" {
   expect cord(tab) == "" and caption(tab) == no_way
   tab.press("a")
   expect cord(tab) == "M0 0L-4 0" and caption(tab).starts_with("Just right.")
-  for key in "c x x x x w".words() { tab.press(key) }
+  press_keys(tab, "c x x x x w")
   expect caption(tab) == all_wound
 }
 
 test "a direction does nothing while a cloth is shown" {
   set_time_limit(120s)
   tab = open_tab("/")
-  for key in "x x x x x enter".words() { tab.press(key) }
+  press_keys(tab, "x x x x x enter")
   before = game_shown(tab)
   tab.press("w")
   expect game_shown(tab) == before
@@ -147,7 +148,7 @@ test "at every step of a game, each direction key either winds the thread or say
 
   // The first game is finished, and the second runs out of thread.
   (keys, ending) = each(("x x x", "It's wound"), ("a x e e x z z", "There isn't enough thread"))
-  for step in keys.words() { tab.press(step) }
+  press_keys(tab, keys)
   expect caption(tab).starts_with(ending)
   for _ in keys.words() {
     before = cord(tab)

@@ -1,6 +1,6 @@
 import test_tabs { css, open_blank_tab, open_tab }
 import ./rules/book
-import ./steps { caption, eye_moves, figures, wind }
+import ./steps { caption, eye_moves, figures, press_keys, wind }
 
 with test_tabs
 
@@ -56,9 +56,7 @@ test "a phone shows the chalk's buttons and Undo with the whole frame, with no s
     tab.visit("/?pattern={id}")
 
     // A flawed winding has the longest caption.
-    if id == tall {
-      for _ in 0..13 { tab.press("x") }
-    }
+    if id == tall { press_keys(tab, "x ".repeat(13)) }
 
     expect tab.bounding_box(css(".caption")).y > 0.0 and not tab.overflows_horizontally(css("html"))
     for name in ["Chalk", "Follow the chalk", "Undo"] {

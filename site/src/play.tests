@@ -1,5 +1,7 @@
 import test_tabs { BrowserTab, css, open_blank_tab, open_tab, wait }
-import ./steps { caption, chalk, cord, eye_moves, figures, game_shown, peg, row_heads, wind }
+import ./steps {
+  caption, chalk, cord, eye_moves, figures, game_shown, peg, press_keys, row_heads, wind,
+}
 
 with test_tabs
 
@@ -108,7 +110,7 @@ test "a line starts at its turn's start and may use wound pegs, wherever the thr
   tab = open_tab("/")
   wind(tab, eye_moves[..4])
   before = cord(tab)
-  for key in "s backspace d".words() { tab.press(key) }
+  press_keys(tab, "s backspace d")
   expect caption(tab) == "Row 2: 4 chalked of 11." and chalk(tab) == ["2: M27 3L31 3"]
   for place in [(0, 0), (-4, 0), (0, 3)] {
     wind(tab, [place])
@@ -119,7 +121,7 @@ test "a line starts at its turn's start and may use wound pegs, wherever the thr
 test "chalking stops at S, at a hint, and when Undo or Start over moves the thread" {
   set_time_limit(240s)
   tab = open_tab("/")
-  for key in "a s".words() { tab.press(key) }
+  press_keys(tab, "a s")
   expect is_chalk_on(tab)
   match each(0..4) {
     0 => tab.press("s")
@@ -246,11 +248,11 @@ test "Start over clears chalk when there's no thread" {
 test "two tabs chalk together, neither can undo the other's lines, and winding stops them both" {
   set_time_limit(120s)
   (first, second) = (open_tab("/"), open_tab("/"))
-  for key in "s a".words() { first.press(key) }
-  for key in "s c".words() { second.press(key) }
+  press_keys(first, "s a")
+  press_keys(second, "s c")
   expect caption(first) == "Row 1: 9 chalked of 9." and first.is_disabled("Undo")
   expect second.is_enabled("Undo")
-  for key in "s a".words() { second.press(key) }
+  press_keys(second, "s a")
   expect not is_chalk_on(first) and cord(first) == "M0 0L-4 0"
   expect chalk(first) == ["1: M0 0L-4 0L0 3"]
 }
@@ -259,7 +261,7 @@ test "chalk on another pattern in another tab doesn't disturb a line" {
   set_time_limit(120s)
   (first, second) = (chalk_third_turn(), open_tab("/?pattern=fish"))
   before = game_shown(first)
-  for key in "s x s x backspace".words() { second.press(key) }
+  press_keys(second, "s x s x backspace")
   expect game_shown(first) == before and chalk(first) == [third_line]
 }
 
@@ -280,14 +282,14 @@ test "chalk leaves the thread where it is when nothing can be saved" {
   tab = open_tab("/")
   tab.press("a")
   tab.set_storage_full(true)
-  for key in "c s d x".words() { tab.press(key) }
+  press_keys(tab, "c s d x")
   expect cord(tab) == "M0 0L-4 0M-4 0L0 3" and chalk(tab) == ["2: M27 3L31 3L31 6"]
 }
 
 test "a linked pattern that has only been chalked stays in the book" {
   set_time_limit(120s)
   tab = open_tab("/?pattern=gentle_i-i-i_Bar")
-  for key in "s a".words() { tab.press(key) }
+  press_keys(tab, "s a")
   tab.visit("/")
   tab.click(css("a[href$=Bar]"))
   expect chalk(tab) == ["1: M0 0L-4 0"]
@@ -314,7 +316,7 @@ test "on a phone, the frame slides to the selected row, and a drag does nothing"
 test "a drag does nothing to the next row either, even if chalking starts partway through it" {
   set_time_limit(120s)
   (tab, board, is_late) = (open_tab("/"), css("#frame"), each(false, true))
-  for key in "s a".words() { tab.press(key) }
+  press_keys(tab, "s a")
   if is_late { tab.press("s") }
   tab.point_at(board, 0.0, 0.0)
   tab.pointer_down()

@@ -1,5 +1,5 @@
 import test_tabs { BrowserTab, css, open_blank_tab, open_tab, wait }
-import ./steps { caption, chalk, cord, figures, game_shown, row_heads, wind }
+import ./steps { caption, chalk, cord, figures, game_shown, paint, press_keys, row_heads, wind }
 
 with test_tabs
 
@@ -139,7 +139,7 @@ test "only a painted pattern has a Rename button" {
 test "renaming ends Undo, Redo and chalking" {
   set_time_limit(120s)
   tab = open_tab(bar)
-  for key in "a s a control+z".words() { tab.press(key) }
+  press_keys(tab, "a s a control+z")
   expect tab.is_enabled("Undo") and tab.is_enabled("Redo") and caption(tab).contains("chalked")
   rename(tab, "Rod")
   tab.press("control+z")
@@ -165,12 +165,12 @@ test "a name is refused if the same puzzle has thread, chalk or a cloth under it
   set_time_limit(120s)
   tab = open_tab("/?pattern=gentle_i-i-i_Rod")
   keys = each("a", "s a", "x x x enter backspace backspace backspace")
-  for key in keys.words() { tab.press(key) }
+  press_keys(tab, keys)
 
   // Unwinding has left chalk, so this leaves the cloth alone.
   if keys.contains("enter") { tab.click("Start over") }
   tab.visit(bar)
-  for key in "x s x".words() { tab.press(key) }
+  press_keys(tab, "x s x")
   saved = ["windings", "chalk", "cloths"].map(slot => tab.stored(:local, slot))
   tab.click("Rename")
   tab.type("Name", " Rod")
@@ -187,7 +187,7 @@ test "another puzzle's name can be taken, and so can a name that the pattern had
   tab = open_tab(spark)
   tab.press("x")
   tab.visit(bar)
-  for key in "a c".words() { tab.press(key) }
+  press_keys(tab, "a c")
   for name in ["Spark", "Eye", "Bar"] {
     rename(tab, name)
     expect listed(tab) == ["Spark: Gentle", "{name}: Gentle"] and figures(tab) == "1 of 3, 33%"
@@ -198,7 +198,7 @@ test "work can take the name that its motif was dyed again under, and the studio
   set_time_limit(120s)
   tab = open_tab("/")
   tab.click("Dye your own")
-  for key in "space down down space".words() { tab.press_in(css("#grid"), key) }
+  paint(tab, "space down down space")
   tab.click("Dye the thread")
   tab.press("x")
   tab.click("Dye your own")
@@ -220,14 +220,14 @@ test "a tab that's left on the old name has the puzzle unwound, with nothing to 
   set_time_limit(120s)
   (first, second) = (open_tab(spark), open_tab(spark))
   keys = each("a x d", "s a", "a backspace", "x x x enter")
-  for key in keys.words() { second.press(key) }
+  press_keys(second, keys)
   expect second.is_enabled("Undo")
   rename(first, "Ember")
   expect_unwound_spark(second, "Spark")
   expect second.address() == spark and second.texts(css(".shelf strong"))[12..] == ["Ember"]
 
   before = game_shown(first)
-  for key in "x x".words() { second.press(key) }
+  press_keys(second, "x x")
   expect game_shown(first) == before
   expect first.texts(css(".shelf strong"))[12..] == ["Ember", "Spark"]
 }
@@ -252,7 +252,7 @@ test "of two tabs that are renaming one pattern, the second can't overwrite the 
 test "a renaming takes what another tab has just wound, and doesn't disturb other patterns" {
   set_time_limit(120s)
   (first, second, third) = (open_tab(bar), open_tab(bar), open_tab(spark))
-  for key in "a s a".words() { third.press(key) }
+  press_keys(third, "a s a")
   before = game_shown(third)
   first.click("Rename")
   first.type("Name", "Rod")
@@ -278,7 +278,7 @@ test "Back skips the old name, and closes the dialog without renaming anything" 
 test "when nothing can be saved, the page says so, and the pattern stays as it was in every tab" {
   set_time_limit(120s)
   (tab, second) = (open_tab(bar), open_tab(bar))
-  for key in "x s x".words() { tab.press(key) }
+  press_keys(tab, "x s x")
   tab.set_storage_full(true)
   before = game_shown(tab)
   rename(tab, "A longer name")
@@ -295,7 +295,7 @@ test "a refused name can be saved once there's room, along with work that had no
   set_time_limit(120s)
   tab = open_tab(bar)
   tab.set_storage_full(true)
-  for key in "x s x".words() { tab.press(key) }
+  press_keys(tab, "x s x")
   rename(tab, "Rod")
   expect heading(tab) == "Bar" and cord(tab) == "M0 0L0 3"
   tab.set_storage_full(false)
@@ -325,9 +325,9 @@ test "typing in the middle of a full name pushes nothing off its end, and keeps 
   tab.resize(360, 740)
   rename(tab, "Grandmother's bést shawl")
   tab.click("Rename")
-  for key in "end left left x".words() { tab.press(key) }
+  press_keys(tab, "end left left x")
   expect tab.value("Name") == "Grandmother's bést shawl"
-  for key in "backspace o".words() { tab.press(key) }
+  press_keys(tab, "backspace o")
   expect tab.value("Name") == "Grandmother's bést showl"
 }
 

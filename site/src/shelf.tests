@@ -1,5 +1,7 @@
 import test_tabs { css, open_tab }
-import ./steps { cord, eye_moves, figures, game_shown, row_heads, wind }
+import ./steps {
+  cord, eye_keys, eye_moves, figures, game_shown, paint, press_keys, row_heads, wind,
+}
 
 with test_tabs
 
@@ -75,8 +77,8 @@ test "nothing that's done to other patterns in another tab disturbs a game" {
   (first, second) = (open_tab("/?pattern=eye"), open_tab("/?pattern=fish"))
 
   // These leave steps to undo and redo, a hint, and a woven cloth.
-  keys = each("a c d control+z", "a c h", "a c d x a a x e d z z x e enter")
-  for key in keys.words() { first.press(key) }
+  keys = each("a c d control+z", "a c h", "{eye_keys} enter")
+  press_keys(first, keys)
   before = game_shown(first)
 
   for key in "x control+z h x x x x x x x enter".words() {
@@ -86,7 +88,7 @@ test "nothing that's done to other patterns in another tab disturbs a game" {
 
   expect second.count(css(".cloth")) == 1
   second.click("Dye your own")
-  for key in "space down down space".words() { second.press_in(css("#grid"), key) }
+  paint(second, "space down down space")
   second.click("Dye the thread")
   expect game_shown(first) == before
 }

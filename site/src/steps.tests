@@ -11,10 +11,23 @@ pub const eye_moves: List<(Int, Int)> = [
   (-4, 15), (-4, 18), (0, 15),
 ]
 
+// The keys that make the same moves.
+pub const eye_keys = "a c d x a a x e d z z x e"
+
 pub fn peg(x: Int, y: Int) -> Text { css(".peg[transform='translate({x} {y})']") }
 
 pub fn wind(tab: BrowserTab, pegs: [(Int, Int)]) {
   for (x, y) in pegs { tab.click(peg(x, y)) }
+}
+
+// Presses keys one after another, as in "a c control+z".
+pub fn press_keys(tab: BrowserTab, keys: Str) {
+  for key in keys.words() { tab.press(key) }
+}
+
+// Presses keys in the studio's grid, where the arrows move and Space paints.
+pub fn paint(tab: BrowserTab, keys: Str) {
+  for key in keys.words() { tab.press_in(css("#grid"), key) }
 }
 
 // What the first peg of each row shows.

@@ -1,5 +1,5 @@
 import test_tabs { css, open_tab }
-import ./steps { caption, drawn_bands, eye_moves, figures, wind }
+import ./steps { caption, drawn_bands, eye_moves, figures, press_keys, wind }
 
 with test_tabs
 
@@ -85,7 +85,7 @@ test "a worse cloth from one tab doesn't replace what another has saved" {
   wind(other, eye_moves)
   other.click(weave)
   other.visit("/?pattern=fish")
-  for key in "x x x x x x x enter".words() { other.press(key) }  // That's 43 right of 210.
+  press_keys(other, "x x x x x x x enter")  // That's 43 right of 210.
 
   wind(tab, eye_moves[..11] + [(0, 15)])
   tab.store(:local, "cloths", other.stored(:local, "cloths") else panic("nothing was saved"))

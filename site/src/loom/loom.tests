@@ -1,5 +1,5 @@
 import test_tabs { BrowserTab, css, open_tab, wait }
-import ../steps { brush, cord, figures, peg }
+import ../steps { brush, cord, figures, peg, press_keys }
 
 with test_tabs
 
@@ -14,7 +14,7 @@ test "on a phone, a hint to unwind into the last turn shows its peg" {
   set_time_limit(120s)
   (tab, marked) = (open_tab("/"), css(".peg:has(.beacon)"))
   tab.resize(360, 740)
-  for key in "a c d z h".words() { tab.press(key) }
+  press_keys(tab, "a c d z h")
   expect tab.attribute(marked, "transform") == "translate(31 3)" and is_in_view(tab, marked)
   tab.click(marked)
   expect figures(tab) == "1 of 5, 14%"
@@ -95,7 +95,7 @@ test "nothing that happens during a drag moves the frame, on a screen of any sha
   (tab, frame) = (open_tab("/?pattern=gentle_i-i-i_Bar"), css("#frame"))
   (width, height) = each((360, 740), (320, 568), (740, 360), (900, 700))
   tab.resize(width, height)
-  for key in ["x", "x"] { tab.press(key) }
+  press_keys(tab, "x x")
 
   // The drag begins by unwinding a row. Then come a second finger, a hint and a finished winding.
   tab.finger_down(frame, 3.0, 3.0)

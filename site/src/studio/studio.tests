@@ -1,6 +1,6 @@
 import random
 import test_tabs { BrowserTab, css, open_tab }
-import ../steps { brush, figures, row_heads }
+import ../steps { brush, figures, paint, press_keys, row_heads }
 
 with test_tabs
 
@@ -11,7 +11,7 @@ test "a painted motif becomes a puzzle, which its link gives to a friend" {
   tab = open_tab("/")
   tab.click("Dye your own")
   expect tab.is_disabled("Dye the thread")
-  for key in "space down left space down right space".words() { tab.press_in(css("#grid"), key) }
+  paint(tab, "space down left space down right space")
   tab.type("Name", "Salt & pepper?")
   tab.click("Close")
   tab.click("Dye your own")
@@ -52,7 +52,7 @@ test "a friend can follow hints through a motif with a blank row, whatever signs
   name = "#1 a+b=100%25 /_🧵"
   tab = open_tab("/")
   tab.click("Dye your own")
-  for key in "left space down down right space".words() { tab.press_in(css("#grid"), key) }
+  paint(tab, "left space down down right space")
   tab.type("Name", name)
   tab.click("Dye the thread")
   tab.click("Copy link")
@@ -74,7 +74,7 @@ test "a painting is still there after a reload" {
   set_time_limit(120s)
   tab = open_tab("/")
   tab.click("Dye your own")
-  tab.press_in(css("#grid"), "space")
+  paint(tab, "space")
   tab.reload()
   tab.click("Dye your own")
   expect painted(tab, "indigo") == "M18 18h3v3h-3z"
@@ -84,8 +84,8 @@ type Edit = dab | next_cell | madder | undyed | clear | undo | rename
 
 fn make(tab: BrowserTab, change: Edit) {
   match change {
-    :dab => tab.press_in(css("#grid"), "space")
-    :next_cell => for key in ["left", "down", "space"] { tab.press_in(css("#grid"), key) }
+    :dab => paint(tab, "space")
+    :next_cell => paint(tab, "left down space")
     :madder => tab.click("Madder")
     :undyed => tab.click("Undyed")
     :clear => tab.click("Clear")
@@ -117,8 +117,8 @@ test "two tabs paint one motif, and neither can undo the other's strokes" {
   (first, second) = (open_tab("/"), open_tab("/"))
   first.click("Dye your own")
   second.click("Dye your own")
-  first.press_in(css("#grid"), "space")
-  for key in ["down", "space"] { second.press_in(css("#grid"), key) }
+  paint(first, "space")
+  paint(second, "down space")
   expect painted(first, "indigo") == "M18 18h3v3h-3zM18 21h3v3h-3z"
   expect first.is_disabled("Undo stroke")
   second.click("Undo stroke")
@@ -131,7 +131,7 @@ test "painting goes on when the saved grid is damaged, and nothing can be saved"
   tab.store(:local, "draft", `{"rows":[["madder"]]}`)
   tab.set_storage_full(true)
   tab.click("Dye your own")
-  for key in ["space", "down", "space"] { tab.press_in(css("#grid"), key) }
+  paint(tab, "space down space")
   expect painted(tab, "indigo") == "M18 18h3v3h-3zM18 21h3v3h-3z" and painted(tab, "madder") == ""
 }
 
@@ -170,7 +170,7 @@ test "the grid leaves a finger room to scroll the dialog, on a phone that's held
 
 fn paint_three_rows(tab: BrowserTab) {
   tab.click("Dye your own")
-  for key in "space down space down space".words() { tab.press_in(css("#grid"), key) }
+  paint(tab, "space down space down space")
 }
 
 fn dyed_name(tab: BrowserTab) -> Text {
@@ -207,9 +207,7 @@ test "whatever is pasted and then typed, the studio makes of it just what Rename
   for tab in [studio, renaming] {
     tab.type("Name", "")
     tab.paste("Name", text)
-    if not body.is_empty() {
-      for key in "left left x y".words() { tab.press(key) }
-    }
+    if not body.is_empty() { press_keys(tab, "left left x y") }
   }
 
   expect studio.value("Name") == renaming.value("Name")
