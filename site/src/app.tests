@@ -1,5 +1,7 @@
 import test_tabs { css, open_tab, wait }
-import ./steps { caption, cord, drawn_bands, eye_moves, figures, peg, press_keys, row_heads, wind }
+import ./steps {
+  caption, cord, drawn_bands, eye_moves, figures, open_on_phone, peg, press_keys, row_heads, wind,
+}
 
 with test_tabs
 
@@ -156,8 +158,7 @@ test "a hint marks a peg, and goes once the thread has moved" {
 
 test "on a phone, the frame slides to keep the side that's being wound in view" {
   set_time_limit(120s)
-  tab = open_tab("/")
-  tab.resize(360, 740)
+  tab = open_on_phone("/", has_touch_screen: false)
   expect tab.bounding_box(peg(-8, 3)).x > 0.0
   wind(tab, eye_moves[..2])
   wait(1s)

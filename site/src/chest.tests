@@ -1,7 +1,7 @@
 import json
 import test_tabs { BrowserTab, css, open_blank_tab }
 import ./rules/motif { Motif }
-import ./steps { drawn_bands, eye_moves, wind }
+import ./steps { drawn_bands, eye_moves, heading, wind }
 
 with test_tabs
 
@@ -56,7 +56,7 @@ test "a cloth that's stored with a strand missing isn't woven" {
   tab = open_with(straight[..4], 999)
   expect eye_label(tab) == "Gentle" and tab.is_visible("0 of 12 woven")
   tab.visit("/")
-  expect tab.texts(css(".summary h2")) == ["Eye"]
+  expect heading(tab) == "Eye"
   weave_afresh(tab, eye_moves)
   expect eye_label(tab) == "Woven, 100%" and tab.is_visible("1 of 12 woven")
 }

@@ -1,6 +1,6 @@
 import test_tabs { css, open_tab }
 import ./steps {
-  caption, cord, eye_keys, eye_moves, figures, game_shown, press_keys, row_heads, wind,
+  bar, caption, cord, eye_keys, eye_moves, figures, game_shown, press_keys, row_heads, wind,
 }
 
 with test_tabs
@@ -144,7 +144,7 @@ test "a direction does nothing while a cloth is shown" {
 
 test "at every step of a game, each direction key either winds the thread or says why not" {
   set_time_limit(240s)
-  tab = open_tab("/?pattern=gentle_i-i-i_Bar")
+  tab = open_tab(bar)
 
   // The first game is finished, and the second runs out of thread.
   (keys, ending) = each(("x x x", "It's wound"), ("a x e e x z z", "There isn't enough thread"))

@@ -1,6 +1,6 @@
-import test_tabs { css, open_blank_tab, open_tab }
+import test_tabs { css, open_tab }
 import ./rules/book
-import ./steps { caption, eye_moves, figures, press_keys, wind }
+import ./steps { caption, eye_moves, figures, open_on_phone, press_keys, tall, wind }
 
 with test_tabs
 
@@ -48,15 +48,12 @@ test "a blank motif shows 0% until it's finished" {
 
 test "a phone shows the chalk's buttons and Undo with the whole frame, with no scrolling" {
   set_time_limit(240s)
-  tab = open_blank_tab()
-  if each(true, false) { tab.add_touch_screen() }
-  tab.resize(360, 740)
-  tall = "gentle_{List.filled(13, "i").join("-")}_Tall"
-  for id in book.patterns.map(pattern => pattern.id) + [tall] {
-    tab.visit("/?pattern={id}")
+  tab = open_on_phone("/", has_touch_screen: each(true, false))
+  for address in book.patterns.map(pattern => "/?pattern={pattern.id}") + [tall] {
+    tab.visit(address)
 
     // A flawed winding has the longest caption.
-    if id == tall { press_keys(tab, "x ".repeat(13)) }
+    if address == tall { press_keys(tab, "x ".repeat(13)) }
 
     expect tab.bounding_box(css(".caption")).y > 0.0 and not tab.overflows_horizontally(css("html"))
     for name in ["Chalk", "Follow the chalk", "Undo"] {

@@ -1,6 +1,7 @@
 import test_tabs { BrowserTab, css, open_blank_tab, open_tab, wait }
 import ./steps {
-  caption, chalk, cord, eye_moves, figures, game_shown, peg, press_keys, row_heads, wind,
+  bar, caption, chalk, cord, eye_moves, figures, game_shown, open_on_phone, peg, press_keys,
+  row_heads, wind,
 }
 
 with test_tabs
@@ -215,7 +216,7 @@ test "following the chalk stops where a line was cut back" {
 
 test "a line may be longer than the thread, which stops before a row that it can't cross" {
   set_time_limit(120s)
-  tab = open_tab("/?pattern=gentle_i-i-i_Bar")
+  tab = open_tab(bar)
   tab.click("Chalk")
   wind(tab, [(-4, 0), (0, 3), (3, 6), (7, 0), (7, 3), (3, 6)])
   wind(tab, [(0, 9), (-4, 6), (-8, 9), (-4, 9), (0, 9)])
@@ -288,7 +289,7 @@ test "chalk leaves the thread where it is when nothing can be saved" {
 
 test "a linked pattern that has only been chalked stays in the book" {
   set_time_limit(120s)
-  tab = open_tab("/?pattern=gentle_i-i-i_Bar")
+  tab = open_tab(bar)
   press_keys(tab, "s a")
   tab.visit("/")
   tab.click(css("a[href$=Bar]"))
@@ -297,10 +298,7 @@ test "a linked pattern that has only been chalked stays in the book" {
 
 test "on a phone, the frame slides to the selected row, and a drag does nothing" {
   set_time_limit(120s)
-  (tab, board) = (open_blank_tab(), css("#frame"))
-  tab.add_touch_screen()
-  tab.resize(360, 740)
-  tab.visit("/?pattern=tree-of-life")
+  (tab, board) = (open_on_phone("/?pattern=tree-of-life"), css("#frame"))
   expect tab.bounding_box(peg(47, 3)).x > 360.0
   tab.tap("Chalk")
   tab.tap(peg(39, 6))

@@ -1,16 +1,10 @@
-import test_tabs { BrowserTab, css, open_blank_tab, open_tab, wait }
-import ./steps { caption, chalk, cord, figures, game_shown, paint, press_keys, row_heads, wind }
+import test_tabs { BrowserTab, css, open_tab, wait }
+import ./steps {
+  bar, caption, chalk, cord, figures, game_shown, heading, listed, open_copied_link, open_on_phone,
+  paint, press_keys, row_heads, spark, spark_moves, tall, wind,
+}
 
 with test_tabs
-
-const spark = "/?pattern=gentle_.i.-imi-.i._Spark"
-const bar = "/?pattern=gentle_i-i-i_Bar"
-
-const spark_moves: List<(Int, Int)> = [
-  (-4, 0), (-4, 3), (0, 3),
-  (13, 3), (13, 6), (9, 6),
-  (-4, 6), (-4, 9), (0, 9),
-]
 
 fn rename(tab: BrowserTab, name: Str) {
   tab.click("Rename")
@@ -18,18 +12,7 @@ fn rename(tab: BrowserTab, name: Str) {
   tab.click("Save")
 }
 
-fn heading(tab: BrowserTab) -> Text { tab.texts(css(".summary h2")).join("") }
-
-// What the book lists after its own twelve.
-fn listed(tab: BrowserTab) -> List<Text> {
-  (names, notes) = (tab.texts(css(".shelf strong")), tab.texts(css(".shelf small")))
-  List.filled_by(names.size - 12, i => "{names[12 + i]}: {notes[12 + i]}")
-}
-
-fn open_copied_link(tab: BrowserTab) -> BrowserTab {
-  tab.click("Copy link")
-  open_tab("/?{(tab.copied() else "").cut('?').1 else ""}", browser: "friend")
-}
+fn names_listed(tab: BrowserTab) -> List<Text> { listed(tab).map(entry => entry.cut_last(':').0) }
 
 // Spark has a cloth, a wound row and two lines of chalk, and Bar comes after it in the book.
 fn work_on_spark() -> BrowserTab {
@@ -179,7 +162,7 @@ test "a name is refused if the same puzzle has thread, chalk or a cloth under it
   expect ["windings", "chalk", "cloths"].map(slot => tab.stored(:local, slot)) == saved
   tab.type("Name", "Rod 2")
   tab.click("Save")
-  expect heading(tab) == "Rod 2" and tab.texts(css(".shelf strong"))[12..] == ["Rod", "Rod 2"]
+  expect heading(tab) == "Rod 2" and names_listed(tab) == ["Rod", "Rod 2"]
 }
 
 test "another puzzle's name can be taken, and so can a name that the pattern had before" {
@@ -224,12 +207,12 @@ test "a tab that's left on the old name has the puzzle unwound, with nothing to 
   expect second.is_enabled("Undo")
   rename(first, "Ember")
   expect_unwound_spark(second, "Spark")
-  expect second.address() == spark and second.texts(css(".shelf strong"))[12..] == ["Ember"]
+  expect second.address() == spark and names_listed(second) == ["Ember"]
 
   before = game_shown(first)
   press_keys(second, "x x")
   expect game_shown(first) == before
-  expect first.texts(css(".shelf strong"))[12..] == ["Ember", "Spark"]
+  expect names_listed(first) == ["Ember", "Spark"]
 }
 
 test "of two tabs that are renaming one pattern, the second can't overwrite the first's work" {
@@ -321,8 +304,7 @@ test "a name has room for 24 characters of any kind, typed or pasted, and a 25th
 
 test "typing in the middle of a full name pushes nothing off its end, and keeps the caret" {
   set_time_limit(120s)
-  tab = open_tab(bar)
-  tab.resize(360, 740)
+  tab = open_on_phone(bar, has_touch_screen: false)
   rename(tab, "Grandmother's bést shawl")
   tab.click("Rename")
   press_keys(tab, "end left left x")
@@ -331,27 +313,25 @@ test "typing in the middle of a full name pushes nothing off its end, and keeps 
   expect tab.value("Name") == "Grandmother's bést showl"
 }
 
-fn is_in_view(tab: BrowserTab, target: Str) -> Bool {
+// Whether something is wholly on a phone's screen.
+fn is_on_screen(tab: BrowserTab, target: Str) -> Bool {
   box = tab.bounding_box(target)
   box.x >= 0.0 and box.x + box.width <= 360.0 and box.y >= 0.0 and box.y + box.height <= 740.0
 }
 
 test "on a phone, the dialog fits, and the whole frame and its buttons are in view after it" {
   set_time_limit(240s)
-  (tab, tall) = (open_blank_tab(), "/?pattern=gentle_{List.filled(13, "i").join("-")}_Tall")
   (address, name) = each((bar, "Grandmother's best shawl"), (tall, "W".repeat(24)))
-  tab.add_touch_screen()
-  tab.resize(360, 740)
-  tab.visit(address)
+  tab = open_on_phone(address)
   tab.scroll_by(css("h1"), 0.0, 600.0)
   tab.tap("Rename")
   tab.type("Name", name)
-  for target in [css("dialog"), "Name", "Cancel", "Save"] { expect is_in_view(tab, target) }
+  for target in [css("dialog"), "Name", "Cancel", "Save"] { expect is_on_screen(tab, target) }
   expect not tab.overflows_horizontally(css("dialog"))
   tab.tap("Save")
   wait(1s)
   expect heading(tab) == name and not tab.overflows_horizontally(css("html"))
   for target in [css(".stage"), "Chalk", "Follow the chalk", "Undo"] {
-    expect is_in_view(tab, target)
+    expect is_on_screen(tab, target)
   }
 }

@@ -1,6 +1,6 @@
 import test_tabs { css, open_tab }
 import ./steps {
-  cord, eye_keys, eye_moves, figures, game_shown, paint, press_keys, row_heads, wind,
+  cord, eye_keys, eye_moves, figures, game_shown, paint, press_keys, row_heads, spark, wind,
 }
 
 with test_tabs
@@ -52,7 +52,7 @@ test "a link to no pattern says so, and shows the first" {
 // The tests in rules/pattern.tests run as native code, and this one runs the page's JavaScript.
 test "a published link opens the same puzzle as ever, with the winding that was saved for it" {
   set_time_limit(120s)
-  tab = open_tab("/?pattern=gentle_.i.-imi-.i._Spark")
+  tab = open_tab(spark)
   expect row_heads(tab) == "11 11 11" and tab.count(css(".peg")) == 1 + 6 + 8
   expect tab.texts(css(".skein text")).join(" ") == "14 3 14 3 3 3 14 3 12"
 

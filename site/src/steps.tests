@@ -1,5 +1,5 @@
 // These steps are shared by the page tests.
-import test_tabs { BrowserTab, css }
+import test_tabs { BrowserTab, css, open_blank_tab, open_tab }
 
 // One winding that makes the first pattern. Its turns are 4 + 5, 4 + 3 + 4, 4 + 6 + 5, 4 + 5 and
 // 5 + 3 + 5 long.
@@ -13,6 +13,33 @@ pub const eye_moves: List<(Int, Int)> = [
 
 // The keys that make the same moves.
 pub const eye_keys = "a c d x a a x e d z z x e"
+
+// The addresses of three painted patterns: a small one, the smallest, and one of the tallest.
+pub const spark = "/?pattern=gentle_.i.-imi-.i._Spark"
+pub const bar = "/?pattern=gentle_i-i-i_Bar"
+pub const tall = "/?pattern=gentle_i-i-i-i-i-i-i-i-i-i-i-i-i_Tall"
+
+// One winding that makes Spark.
+pub const spark_moves: List<(Int, Int)> = [
+  (-4, 0), (-4, 3), (0, 3),
+  (13, 3), (13, 6), (9, 6),
+  (-4, 6), (-4, 9), (0, 9),
+]
+
+// Opens a tab of 360 by 740.
+pub fn open_on_phone(address: Str, has_touch_screen: Bool = true) -> BrowserTab {
+  tab = open_blank_tab()
+  if has_touch_screen { tab.add_touch_screen() }
+  tab.resize(360, 740)
+  tab.visit(address)
+  tab
+}
+
+// Presses Copy link, and opens that link in a friend's browser.
+pub fn open_copied_link(tab: BrowserTab) -> BrowserTab {
+  tab.click("Copy link")
+  open_tab("/?{(tab.copied() else "").cut('?').1 else ""}", browser: "friend")
+}
 
 pub fn peg(x: Int, y: Int) -> Text { css(".peg[transform='translate({x} {y})']") }
 
@@ -50,6 +77,15 @@ pub fn chalk(tab: BrowserTab) -> List<Text> {
 pub fn caption(tab: BrowserTab) -> Text { tab.texts(css(".caption")).join("") }
 
 pub fn figures(tab: BrowserTab) -> Text { tab.texts(css(".summary dd")).join(", ") }
+
+// The name of the pattern that's on the frame.
+pub fn heading(tab: BrowserTab) -> Text { tab.texts(css(".summary h2")).join("") }
+
+// What the book lists after its own twelve.
+pub fn listed(tab: BrowserTab) -> List<Text> {
+  (names, notes) = (tab.texts(css(".shelf strong")), tab.texts(css(".shelf small")))
+  List.filled_by(names.size - 12, i => "{names[12 + i]}: {notes[12 + i]}")
+}
 
 // All that a tab shows of its own game, which leaves out the book.
 pub fn game_shown(tab: BrowserTab) -> (List<Text>, Text, List<Text>) {

@@ -1,5 +1,5 @@
 import test_tabs { css, open_tab }
-import ./steps { caption, drawn_bands, eye_moves, figures, press_keys, wind }
+import ./steps { caption, drawn_bands, eye_moves, figures, heading, press_keys, wind }
 
 with test_tabs
 
@@ -16,7 +16,7 @@ test "a finished winding is woven, kept in the book, and followed by the next pa
   expect tab.texts(css(".shelf small"))[..2] == ["Woven, 100%", "Gentle"]
   tab.click("Next: Lozenge")
   expect figures(tab) == "0 of 7, 0%" and tab.count(css(".cloth")) == 0
-  expect open_tab("/").texts(css(".summary h2")) == ["Lozenge"]
+  expect heading(open_tab("/")) == "Lozenge"
 }
 
 test "the book keeps the better of two cloths" {

@@ -1,10 +1,10 @@
 import test_tabs { BrowserTab, css, open_tab, wait }
-import ../steps { brush, cord, figures, peg, press_keys }
+import ../steps { bar, brush, cord, figures, open_on_phone, peg, press_keys }
 
 with test_tabs
 
 // Whether something is wholly in the part of the frame that shows, once that has stopped sliding.
-fn is_in_view(tab: BrowserTab, target: Str) -> Bool {
+fn has_slid_into_view(tab: BrowserTab, target: Str) -> Bool {
   wait(1s)
   (box, loom) = (tab.bounding_box(target), tab.bounding_box(css(".loom")))
   loom.x <= box.x and box.x + box.width <= loom.x + loom.width
@@ -12,23 +12,23 @@ fn is_in_view(tab: BrowserTab, target: Str) -> Bool {
 
 test "on a phone, a hint to unwind into the last turn shows its peg" {
   set_time_limit(120s)
-  (tab, marked) = (open_tab("/"), css(".peg:has(.beacon)"))
-  tab.resize(360, 740)
+  tab = open_on_phone("/", has_touch_screen: false)
+  marked = css(".peg:has(.beacon)")
   press_keys(tab, "a c d z h")
-  expect tab.attribute(marked, "transform") == "translate(31 3)" and is_in_view(tab, marked)
+  expect tab.attribute(marked, "transform") == "translate(31 3)" and has_slid_into_view(tab, marked)
   tab.click(marked)
   expect figures(tab) == "1 of 5, 14%"
 }
 
 test "on a phone, every hint is in view, for a player who cuts each turn short" {
   set_time_limit(240s)
-  (tab, marked, gold) = (open_tab("/"), css(".peg:has(.beacon)"), css(".reachable:has(.next)"))
-  tab.resize(360, 740)
+  tab = open_on_phone("/", has_touch_screen: false)
+  (marked, gold) = (css(".peg:has(.beacon)"), css(".reachable:has(.next)"))
   var strayed_from = Set<Text>()
   for _ in 0..40 {
     if tab.is_disabled("Hint") { break }
     tab.press("h")
-    expect is_in_view(tab, marked)
+    expect has_slid_into_view(tab, marked)
     tab.click(marked)
     if tab.count(gold) == 1 and strayed_from.add(cord(tab)) { tab.press_in(gold, "enter") }
   }
@@ -55,7 +55,7 @@ test "a frame of any shape fits a screen of any shape, with the ringed pegs in v
     for (width, height) in [(360, 740), (568, 320), (740, 360), (820, 1180), (932, 430)] {
       expect leaves_room_to_scroll(tab, width, height)
       for n in 1..=tab.count(css(".reachable")) {
-        expect is_in_view(tab, css(".peg:nth-child({n} of .reachable)"))
+        expect has_slid_into_view(tab, css(".peg:nth-child({n} of .reachable)"))
       }
     }
 
@@ -65,13 +65,13 @@ test "a frame of any shape fits a screen of any shape, with the ringed pegs in v
 
 // This motif is so narrow that a slide brings another peg under a finger that's resting on (0, 3).
 fn drag_across_the_bar() -> BrowserTab {
-  (tab, frame) = (open_tab("/?pattern=gentle_i-i-i_Bar"), css("#frame"))
-  tab.resize(360, 740)
+  tab = open_on_phone(bar, has_touch_screen: false)
+  frame = css("#frame")
   at_first = tab.bounding_box(frame)
   tab.finger_down(frame, 0.0, 0.0)
   for (x, y) in [(-4.0, 0.0), (0.0, 3.0)] { tab.finger_move(frame, x, y) }
   wait(2s)
-  expect tab.bounding_box(frame) == at_first and not is_in_view(tab, peg(7, 3))
+  expect tab.bounding_box(frame) == at_first and not has_slid_into_view(tab, peg(7, 3))
   tab
 }
 
@@ -87,12 +87,12 @@ test "on a phone, the frame slides once a drag ends or is interrupted" {
   set_time_limit(120s)
   tab = drag_across_the_bar()
   if each(true, false) { tab.finger_up() } else { tab.cancel_touch() }
-  expect is_in_view(tab, peg(7, 3)) and cord(tab) == "M0 0L-4 0M-4 0L0 3"
+  expect has_slid_into_view(tab, peg(7, 3)) and cord(tab) == "M0 0L-4 0M-4 0L0 3"
 }
 
 test "nothing that happens during a drag moves the frame, on a screen of any shape" {
   set_time_limit(240s)
-  (tab, frame) = (open_tab("/?pattern=gentle_i-i-i_Bar"), css("#frame"))
+  (tab, frame) = (open_tab(bar), css("#frame"))
   (width, height) = each((360, 740), (320, 568), (740, 360), (900, 700))
   tab.resize(width, height)
   press_keys(tab, "x x")

@@ -1,6 +1,8 @@
 import random
 import test_tabs { BrowserTab, css, open_tab }
-import ../steps { brush, figures, paint, press_keys, row_heads }
+import ../steps {
+  bar, brush, figures, heading, listed, open_copied_link, paint, press_keys, row_heads,
+}
 
 with test_tabs
 
@@ -18,15 +20,13 @@ test "a painted motif becomes a puzzle, which its link gives to a friend" {
   tab.click("Dye the thread")
   expect tab.attribute(css(".sketch .cells-indigo"), "d")
     == "M3 0h3v3h-3zM0 3h3v3h-3zM6 3h3v3h-3zM3 6h3v3h-3z"
-  tab.click("Copy link")
 
-  link = tab.copied() else ""
-  friend = open_tab("/?{link.cut('?').1 else ""}", browser: "phone")
-  expect friend.texts(css(".summary h2")) == ["Salt & pepper?"]
+  friend = open_copied_link(tab)
+  expect heading(friend) == "Salt & pepper?"
   expect row_heads(friend) == row_heads(tab)
 
   tab.visit("/?pattern=eye")
-  expect tab.texts(css(".shelf strong"))[12..] == ["Salt & pepper?"]
+  expect listed(tab) == ["Salt & pepper?: Steady"]
 }
 
 test "a quick stroke has no gaps, can be let go outside the grid, and is undone as one" {
@@ -55,9 +55,8 @@ test "a friend can follow hints through a motif with a blank row, whatever signs
   paint(tab, "left space down down right space")
   tab.type("Name", name)
   tab.click("Dye the thread")
-  tab.click("Copy link")
 
-  friend = open_tab("/?{(tab.copied() else "").cut('?').1 else ""}", browser: "phone")
+  friend = open_copied_link(tab)
   for _ in 0..15 {
     if friend.is_disabled("Hint") { break }
     friend.click("Hint")
@@ -66,8 +65,7 @@ test "a friend can follow hints through a motif with a blank row, whatever signs
 
   expect figures(friend) == "3 of 3, 100%"
   friend.click("Weave the cloth")
-  expect friend.texts(css(".shelf strong"))[12..] == [name]
-  expect friend.texts(css(".shelf small"))[12..] == ["Woven, 100%"]
+  expect listed(friend) == ["{name}: Woven, 100%"]
 }
 
 test "a painting is still there after a reload" {
@@ -175,7 +173,7 @@ fn paint_three_rows(tab: BrowserTab) {
 
 fn dyed_name(tab: BrowserTab) -> Text {
   tab.click("Dye the thread")
-  tab.texts(css(".summary h2")).join("")
+  heading(tab)
 }
 
 test "a name has room for 24 characters of any kind, and the spaces round it don't count" {
@@ -201,7 +199,7 @@ test "whatever is pasted and then typed, the studio makes of it just what Rename
   var rng = random.new(each(0..12))
   body = List.filled_by([0, 12, 20, 24][rng.below(4)], _ => letters[rng.below(letters.size)])
   text = "{spaces[rng.below(spaces.size)]}{body.join("")}{spaces[rng.below(spaces.size)]}"
-  (studio, renaming) = (open_tab("/"), open_tab("/?pattern=gentle_i-i-i_Bar", browser: "another"))
+  (studio, renaming) = (open_tab("/"), open_tab(bar, browser: "another"))
   paint_three_rows(studio)
   renaming.click("Rename")
   for tab in [studio, renaming] {
@@ -212,6 +210,6 @@ test "whatever is pasted and then typed, the studio makes of it just what Rename
 
   expect studio.value("Name") == renaming.value("Name")
   renaming.press("enter")
-  expected = if body.is_empty() { "My motif" } else { renaming.texts(css(".summary h2"))[0] }
+  expected = if body.is_empty() { "My motif" } else { heading(renaming) }
   expect dyed_name(studio) == expected
 }
