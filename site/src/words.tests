@@ -2,7 +2,7 @@ import random
 import ./rules/book
 import ./rules/design
 import ./rules/dyer { Difficulty }
-import ./rules/samples { at, drawn, played }
+import ./rules/samples { Cells, at, drawn, played }
 
 test "a dead end is pointed out" {
   expect progress(played([at(-4, 3), at(-4, 9)])).starts_with("There's no way to row 1 from here.")
@@ -52,10 +52,8 @@ test "a blank row isn't said to blur, even if its length can't be made" {
   expect score.is_lined_up(game.after([at(3, 6)]), 1)
 }
 
-type Columns = Int where 1 <= it <= design.grid_size
-
 test "what the caption foretells of a row comes true" (
-  columns: Columns,
+  columns: Cells,
   level: Difficulty,
   seed: u32,
 ) {

@@ -1,11 +1,9 @@
 import ./design { fewest_rows, grid_size }
 import ./game { Game }
-import ./samples { drawn }
+import ./samples { Cells, drawn }
 import ./score
 import ./solvable { follow_the_dyer }
 import ./thread { Dye }
-
-type Cells = Int where 1 <= it <= grid_size
 
 // Walks the dyer's winding with a ruler, and notes the dye that falls on each unit of the picture.
 // It shares no arithmetic with the rules.

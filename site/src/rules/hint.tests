@@ -4,7 +4,7 @@ import ./design { fewest_rows, grid_size }
 import ./dyer { Difficulty }
 import ./frame { Side, starting_side }
 import ./routes { led_along }
-import ./samples { at, drawn, played }
+import ./samples { Cells, at, drawn, played }
 import ./pattern { Pattern }
 
 test "a hint carries on from a detour that the dyer didn't take" {
@@ -51,9 +51,8 @@ fn expect_hints_to_finish(pattern: Pattern, seed: Int) {
 }
 
 type Rows = Int where fewest_rows <= it <= grid_size
-type Columns = Int where 1 <= it <= grid_size
 
-test "hints finish any drawn motif" (rows: Rows, columns: Columns, level: Difficulty, seed: u32) {
+test "hints finish any drawn motif" (rows: Rows, columns: Cells, level: Difficulty, seed: u32) {
   set_time_limit(120s)
   expect_hints_to_finish(drawn(rows, columns, level, seed), seed)
 }
@@ -84,7 +83,7 @@ type FewRows = Int where fewest_rows <= it <= 5
 
 test "a hint leads on if the game can be won, and else unwinds the least that it can" (
   rows: FewRows,
-  columns: Columns,
+  columns: Cells,
   level: Difficulty,
   seed: u32,
 ) {
@@ -143,7 +142,7 @@ fn hurried(pattern: Pattern, edit rng: Rng) -> Game {
 
 // The time limit is for all of a game's hints together.
 test "hints come promptly and lead to 100%, however many rows are blank and however they're wound" (
-  columns: Columns,
+  columns: Cells,
   seed: u32,
 ) {
   set_time_limit(30s)
@@ -158,7 +157,7 @@ test "hints come promptly and lead to 100%, however many rows are blank and howe
 }
 
 test "however soon a hint stops weighing long turns, it unwinds once at most and leads to 100%" (
-  columns: Columns,
+  columns: Cells,
   level: Difficulty,
   seed: u32,
   tries: u8,
@@ -208,7 +207,7 @@ fn can_finish(puzzle: Puzzle, winding: Winding, side: Side) -> Bool {
 
 test "with no blank row, a hint is just the model's, and its limit plays no part" (
   rows: Rows,
-  columns: Columns,
+  columns: Cells,
   level: Difficulty,
   seed: u32,
 ) {

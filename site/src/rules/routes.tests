@@ -1,5 +1,5 @@
 import ./frame { Frame }
-import ./samples { at, wound }
+import ./samples { all_starts, at, wound }
 
 test "the shortest route goes round only if it has to" {
   expect shortest(wound([])) == [at(0, 3)]
@@ -13,12 +13,6 @@ test "routes of one length are all found" {
   expect arriving_at(wound([]), 10).is_empty()
 }
 
-// Tries every route, and gives the length of each.
-fn all_lengths(winding: Winding) -> List<Int> {
-  if winding.starts.first() is some(start) { return [start] }
-  winding.reachable().flat_map(peg => all_lengths(led_to(winding, peg)))
-}
-
 type Hole = Int where 0 <= it < 9
 
 test "both searches agree with trying every route" (holes: List<Hole>, first_move: u8) {
@@ -30,7 +24,7 @@ test "both searches agree with trying every route" (holes: List<Hole>, first_mov
   peg = choices[first_move % choices.size]
   winding = if peg == start.goal() { start } else { led_to(start, peg) }
 
-  lengths = all_lengths(winding)
+  lengths = all_starts(winding, 0)
   expect shortest(winding).map(route => led_along(winding, route).starts[0]) == lengths.min()
   for length in 0..30 {
     expect arriving_at(winding, length).size == lengths.count(it => it == length)

@@ -1,12 +1,12 @@
-// This small frame is shared by the tests of the rules. K is the knot, and the digits are the
-// pegs at which the rows start.
+// The tests of the rules share what's here. In the small frame, K is the knot, and the digits are
+// the pegs at which the rows start.
 //
 //     o  o  K
 //        o  0-----+  o
 //           +-----1
 //        o  2-----+
 import random
-import ./design { Cell, Design }
+import ./design { Cell, Design, grid_size }
 import ./dyer { Difficulty }
 import ./frame { Frame }
 import ./game { Game }
@@ -14,6 +14,7 @@ import ./motif { Motif }
 import ./pattern { Pattern }
 import ./peg { Peg }
 import ./puzzle { Puzzle }
+import ./routes { led_to }
 import ./thread { Dye }
 import ./winding { Winding }
 
@@ -40,6 +41,16 @@ pub fn small_puzzle() -> Puzzle {
 }
 
 pub fn played(moves: [Peg]) -> Game { Game.replay(small_puzzle(), moves) }
+
+// A slow model of the searches. It tries every route into a row, and gives the length of thread at
+// which each starts that row.
+pub fn all_starts(winding: Winding, row: Int) -> List<Int> {
+  if winding.starts.get(row) is some(start) { return [start] }
+  winding.reachable().flat_map(peg => all_starts(led_to(winding, peg), row))
+}
+
+// How many cells a motif has along one side.
+pub type Cells = Int where 1 <= it <= grid_size
 
 // Paints a motif at random, as someone might in the studio. Some of its rows are left blank.
 pub fn drawn(

@@ -1,7 +1,6 @@
 import random
-import ./design
 import ./dyer { Difficulty }
-import ./samples { at, drawn, played }
+import ./samples { Cells, at, drawn, played }
 
 test "thread on the side pegs scores nothing" {
   expect percent(played([at(-4, 0), at(-8, 0), at(-4, 3)])) == 0
@@ -33,10 +32,8 @@ test "a unit in the wrong dye counts once, and so does stray or missing dye" {
   expect percent_of([[indigo, indigo, indigo, bare, bare, indigo]], motif) == 75
 }
 
-type Columns = Int where 1 <= it <= design.grid_size
-
 test "more bare ground round a picture never changes its match" (
-  columns: Columns,
+  columns: Cells,
   level: Difficulty,
   seed: u32,
 ) {

@@ -1,8 +1,7 @@
 import random
 import ./dyer { Difficulty }
 import ./frame { Frame }
-import ./routes { led_to }
-import ./samples { at, drawn, wound }
+import ./samples { all_starts, at, drawn, wound }
 
 test "a length can be made only over free pegs" {
   expect can_arrive_at(wound([]), 9) and not can_arrive_at(wound([]), 10)
@@ -11,12 +10,6 @@ test "a length can be made only over free pegs" {
   expect [9, 13, 19].all(start => can_arrive_at(wound([at(-4, 3)]), start))
   expect can_arrive_at(wound([at(-4, 0), at(-4, 3)]), 7 + 4)
   expect not can_arrive_at(wound([at(-4, 0), at(-4, 3)]), 7 + each(8, 14))
-}
-
-// Tries every route, and gives the length at which each starts the row.
-fn all_starts(winding: Winding, row: Int) -> List<Int> {
-  if winding.starts.get(row) is some(start) { return [start] }
-  winding.reachable().flat_map(peg => all_starts(led_to(winding, peg), row))
 }
 
 test "the sweep agrees with trying every route, at every length" (seed: u32) {
