@@ -1,9 +1,38 @@
 import json
-import test_tabs { BrowserTab, css, open_blank_tab }
+import test_tabs { BrowserTab, css, open_blank_tab, open_tab }
 import ./rules/motif { Motif }
-import ./steps { drawn_bands, eye_moves, heading, wind }
+import ./steps { cord, drawn_bands, eye_moves, figures, heading, row_heads, wind }
 
 with test_tabs
+
+test "each pattern keeps its own winding, and Undo doesn't reach from one into another" {
+  set_time_limit(120s)
+  tab = open_tab("/")
+  wind(tab, eye_moves[..2])
+  tab.click(css("a[href$=fish]"))
+  expect row_heads(tab) == "17 11 15 9 13 13 9" and cord(tab) == "" and tab.is_disabled("Undo")
+  tab.back()
+  expect figures(tab) == "1 of 5, 14%"
+  tab.reload()
+  expect figures(tab) == "1 of 5, 14%"
+}
+
+test "the game goes on when nothing can be saved" {
+  set_time_limit(120s)
+  tab = open_tab("/")
+  tab.set_storage_full(true)
+  wind(tab, eye_moves[..5])
+  expect figures(tab) == "2 of 5, 33%"
+}
+
+test "saved moves are wound only as far as the rules allow" {
+  set_time_limit(120s)
+  tab = open_tab("/")
+  tab.store(:local, "windings", `{"eye":[{"x":-4,"y":0},{"x":31,"y":3},{"x":0,"y":3}]}`)
+  expect cord(tab) == "M0 0L-4 0"
+  wind(tab, [(0, 3)])
+  expect figures(tab) == "1 of 5, 14%"
+}
 
 // The strands of Eye when it's wound with no detours. They have 20 of 90 counted units right.
 const straight: List<Text> = [

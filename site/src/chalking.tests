@@ -1,3 +1,5 @@
+// Chalking lines on the page, and following them. Their rules are tested in rules/line.tests and
+// rules/plan.tests.
 import test_tabs { BrowserTab, css, open_blank_tab, open_tab, wait }
 import ./steps {
   bar, caption, chalk, cord, eye_moves, figures, game_shown, open_on_phone, peg, press_keys,
