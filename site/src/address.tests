@@ -1,13 +1,24 @@
 import test_tabs { css, open_tab }
-import ./steps { cord, row_heads, spark }
+import ./steps { cord, eye_keys, heading, open_copied_link, press_keys, row_heads, spark }
 
 with test_tabs
+
+const broken_link = "That link doesn't lead to a pattern, so here's one from the book."
 
 test "a link to no pattern says so, and shows Eye while nothing is woven" {
   set_time_limit(120s)
   tab = open_tab("/?pattern=tartan")
-  expect tab.is_visible("That link doesn't lead to a pattern, so here's one from the book.")
+  expect tab.is_visible(broken_link)
   expect row_heads(tab) == "9 11 15 9 13"
+}
+
+test "a link to no pattern shows the first that isn't woven, and Copy link gives that one's" {
+  set_time_limit(120s)
+  tab = open_tab("/")
+  press_keys(tab, "{eye_keys} enter")
+  tab.visit("/?pattern=tartan")
+  expect tab.is_visible(broken_link) and heading(tab) == "Lozenge"
+  expect open_copied_link(tab).address() == "/?pattern=lozenge"
 }
 
 // The tests in rules/pattern.tests run as native code, and this one runs the page's JavaScript.

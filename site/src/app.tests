@@ -1,6 +1,7 @@
 import test_tabs { css, open_tab, wait }
 import ./steps {
-  caption, cord, drawn_bands, eye_moves, figures, open_on_phone, peg, press_keys, row_heads, wind,
+  bar, caption, cord, drawn_bands, eye_moves, figures, open_on_phone, peg, press_keys, row_heads,
+  wind,
 }
 
 with test_tabs
@@ -113,6 +114,15 @@ test "a peg that's out of reach says why, until the next move" {
   expect caption(tab) == "Another peg is in the way." and cord(tab) == "M0 0L-4 0"
   wind(tab, [(0, 3)])
   expect caption(tab).starts_with("Reach the gold peg")
+}
+
+test "a row that the thread is too short to cross is refused, and the thread stays where it is" {
+  set_time_limit(120s)
+  tab = open_tab(bar)
+  wind(tab, [(-4, 0), (0, 3), (7, 0), (7, 3), (3, 6), (-4, 6), (-8, 9), (-4, 9), (0, 9)])
+  expect caption(tab) == "There isn't enough thread left for that."
+  expect tab.attribute(css(".tip"), "transform") == "translate(-4 9)"
+  expect figures(tab) == "2 of 3, 66%" and tab.is_visible("4 of 45 left")
 }
 
 test "Undo takes back a move or a fresh start, and a new move ends Redo" {

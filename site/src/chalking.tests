@@ -81,6 +81,23 @@ test "a later turn is chalked peg by peg, with the thread's refusals, and moves 
   expect tab.is_disabled("Follow the chalk")
 }
 
+test "a screen reader is told what choosing each peg would do to the chalk" {
+  set_time_limit(120s)
+  tab = open_tab("/?pattern=tulip")
+  tab.click("Chalk")
+  wind(tab, [(0, 9), (-4, 6), (-8, 9), (-4, 9)])
+  for (x, y, label) in [
+    (0, 6, "Rub out the line"),
+    (-8, 9, "Cut the line back to here"),
+    (0, 9, "Chalk right 4, to row 3"),
+    (0, 3, "Chalk row 1"),
+    (37, 6, "Out of reach"),
+    (0, 0, "Out of reach"),
+  ] {
+    expect tab.attribute(peg(x, y), "aria-label") == label
+  }
+}
+
 test "a line is in a second tab and outlasts a reload, and another pattern has none" {
   set_time_limit(120s)
   tab = chalk_third_turn()

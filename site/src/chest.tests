@@ -1,7 +1,9 @@
 import json
 import test_tabs { BrowserTab, css, open_blank_tab, open_tab }
 import ./rules/motif { Motif }
-import ./steps { cord, drawn_bands, eye_moves, figures, heading, row_heads, wind }
+import ./steps {
+  cord, drawn_bands, eye_moves, figures, heading, row_heads, spark, spark_moves, wind,
+}
 
 with test_tabs
 
@@ -23,6 +25,21 @@ test "the game goes on when nothing can be saved" {
   tab.set_storage_full(true)
   wind(tab, eye_moves[..5])
   expect figures(tab) == "2 of 5, 33%"
+}
+
+test "a move that there was no room for is saved with the next one" {
+  set_time_limit(120s)
+  tab = open_tab(spark)
+  wind(tab, spark_moves[..3])
+  expect not tab.screen().contains("couldn't be saved")
+  tab.set_storage_full(true)
+  wind(tab, [(13, 3)])
+  expect tab.screen().contains("couldn't be saved")
+  tab.set_storage_full(false)
+  wind(tab, [(13, 6)])
+  tab.reload()
+  expect cord(tab) == "M0 0L-4 0M-4 0L-4 3M-4 3L0 3M9 3L13 3M13 3L13 6"
+  expect tab.is_visible("42 of 69 left")
 }
 
 test "saved moves are wound only as far as the rules allow" {

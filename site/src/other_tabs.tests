@@ -1,6 +1,6 @@
 // Games in several tabs at once. Chalk, renaming and the studio have such tests in their own files.
 import test_tabs { css, open_tab }
-import ./steps { eye_keys, eye_moves, figures, game_shown, paint, press_keys, wind }
+import ./steps { chalk, eye_keys, eye_moves, figures, game_shown, paint, press_keys, wind }
 
 with test_tabs
 
@@ -10,6 +10,18 @@ test "two tabs share a winding, and neither can undo the other's moves" {
   wind(first, eye_moves[..2])
   wind(second, eye_moves[2..5])
   expect figures(first) == "2 of 5, 33%" and first.is_disabled("Undo")
+}
+
+test "unwinding in one tab puts away the cloth that another shows, which stays in the book" {
+  set_time_limit(120s)
+  (first, second) = (open_tab("/?pattern=eye"), open_tab("/?pattern=eye"))
+  wind(first, eye_moves)
+  first.click("Weave the cloth")
+  expect first.count(css(".cloth")) == 1 and second.count(css("#frame")) == 1
+  second.press("backspace")
+  expect first.count(css("#frame")) == 1 and figures(first) == "4 of 5, 85%"
+  expect first.is_visible("59 of 219 left") and chalk(first) == ["5: M0 12L-4 15L-4 18L0 15"]
+  expect first.is_disabled("Undo") and first.texts(css(".shelf small"))[0] == "Woven, 100%"
 }
 
 test "a fresh start can still be undone after another tab has wound another pattern" {

@@ -29,6 +29,17 @@ test "a painted motif becomes a puzzle, which its link gives to a friend" {
   expect listed(tab) == ["Salt & pepper?: Steady"]
 }
 
+test "a motif with no name is dyed as My motif, with the detours that were chosen" {
+  set_time_limit(120s)
+  tab = open_tab("/")
+  tab.click("Dye your own")
+  paint(tab, "space down space down space")
+  tab.type("Detours", "Knotty")
+  tab.click("Dye the thread")
+  expect tab.address() == "/?pattern=knotty_i-i-i_My%20motif"
+  expect row_heads(tab) == "23 15 13" and listed(tab) == ["My motif: Knotty"]
+}
+
 test "a quick stroke has no gaps, can be let go outside the grid, and is undone as one" {
   set_time_limit(120s)
   (tab, grid) = (open_tab("/"), css("#grid"))
