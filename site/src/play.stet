@@ -2,9 +2,8 @@
 // rules work out everything else from them, so no handler can put the thread or the chalk in a
 // state that they don't allow.
 import router
-import storage
 import extra/undo
-import ./chest
+import ./chest { Work }
 import ./preferences
 import ./rules/book
 import ./rules/cloth { Cloth }
@@ -16,27 +15,15 @@ import ./rules/line { Line }
 import ./rules/pattern { Pattern }
 import ./rules/peg { Peg, span }
 import ./rules/plan { Plan }
-import ./rules/rekey { rekey }
 import ./rules/routes
 import ./rules/score
 import ./rules/winding { Refusal }
 import ./sound
 
-// The moves are saved under each pattern's id.
-live windings =
-  storage.slot("windings", Map<Text, List<Peg>>(), on.outside_change: follow_other_tab())
-
-// So is the chalk, with a list of pegs for each row.
-live chalkings =
-  storage.slot("chalk", Map<Text, List<List<Peg>>>(), on.outside_change: follow_other_tab())
-
-// All that's saved of one pattern, which is also what Undo brings back.
-pub data Work { moves: List<Peg>, chalk: List<List<Peg>> }
-
 pub var history = undo.History<Work>.new()
 
 // The work as this tab left it, by which it tells whether another has changed it.
-var last_shown = Work { moves: [], chalk: [] }
+var last_saved = Work { moves: [], chalk: [] }
 
 // This is none unless someone is chalking.
 var selected_row: Int? = none
@@ -53,16 +40,15 @@ var default_pattern = chest.first_unwoven()
 live linked_id = router.query("pattern") else @default_pattern.id
 live linked = book.find(@linked_id) else design.from_id(@linked_id)
 pub live is_link_broken = @linked is none
-pub live own_patterns = @windings.value.keys().filter_map(id => design.from_id(id))
 
 pub live pattern = @linked else @default_pattern
 pub live is_painted = design.from_id(@pattern.id) is not none
 pub live puzzle = @pattern.puzzle()
 pub live frame = @puzzle.solution.frame
-pub live game = Game.replay(@puzzle, @windings.value.get(@pattern.id) else [])
+pub live game = Game.replay(@puzzle, chest.moves_for(@pattern.id))
 pub live cloth = if @is_woven { Cloth.weave(@game) } else { none }
 pub live has_hint = score.percent(@game) < 100
-pub live plan = Plan(@game, @chalkings.value.get(@pattern.id) else [])
+pub live plan = Plan(@game, chest.chalk_for(@pattern.id))
 pub live can_chalk = not @game.winding.is_finished()
 pub live selected_line = if @selected_row is some(row) { @plan.lines.get(row) } else { none }
 pub live is_chalking = @selected_line is not none
@@ -90,10 +76,10 @@ task follow_pattern {
 
 // Every pattern shares the slots, so a change there may have nothing to do with this game. One
 // that's renamed there leaves the book, even if it had no work to take with it.
-fn follow_other_tab() {
-  if @game.moves != @last_shown.moves {
+pub fn follow_other_tab() {
+  if @game.moves != @last_saved.moves {
     forget_session()
-  } else if work_in(@plan) != @last_shown or not @windings.value.has(@pattern.id) {
+  } else if work_in(@plan) != @last_saved or not chest.is_listed(@pattern.id) {
     forget_steps()
   }
 }
@@ -107,65 +93,26 @@ fn forget_session() {
 
 fn forget_steps() {
   @history.clear()
-  @last_shown = work_in(@plan)
+  @last_saved = work_in(@plan)
 }
 
 // Adds a pattern to the person's own, and puts it on the frame.
 pub fn open(own: Pattern) {
-  @windings.change(it => if not it.has(own.id) { it[own.id] = [] })
+  chest.add(own.id)
   router.push("/?pattern={own.id}")
 }
 
 // Whether a renaming would land on another pattern's work, since the two would have one id.
-pub fn is_taken(renamed: Pattern) -> Bool {
-  has_work = @windings.value.get(renamed.id) is some(moves) and not moves.is_empty()
-    or @chalkings.value.get(renamed.id) is some(lines) and lines.any(line => not line.is_empty())
-    or chest.cloth_for(renamed) is not none
-  has_work and renamed.id != @pattern.id
-}
+pub fn is_taken(renamed: Pattern) -> Bool { renamed.id != @pattern.id and chest.has_work(renamed) }
 
 // Moves all that's saved of the pattern on the frame to its new id, and goes to that address.
 // Returns false, and leaves the pattern as it was, if that id is taken or the move can't be saved.
 pub fn rename(renamed: Pattern) -> Bool {
-  (from, to) = (copy @pattern.id, renamed.id)
-  if to == from { return true }
-  if not save_again() or is_taken(renamed) or not move_work(from, to) { return false }
-  router.replace("/?pattern={to}")
+  if renamed.id == @pattern.id { return true }
+  if not chest.move(copy @pattern.id, renamed) { return false }
+  router.replace("/?pattern={renamed.id}")
   Window.scroll_to("top")  // On a phone, the name is well below the frame.
   true
-}
-
-// Saves whatever there was no room for earlier. Returns false if there still isn't.
-fn save_again() -> Bool {
-  chest.save_again()
-  @chalkings.change(_ => {})
-  @windings.change(_ => {})
-  not (chest.has_failed or @chalkings.has_failed or @windings.has_failed)
-}
-
-// The slots are saved one by one, so if one doesn't fit, they're put back in the opposite order.
-// With no unsaved work in them, each then needs only the room that it had a moment ago. The
-// windings go last, since they list the book, and merging a twin frees room that could be taken.
-fn move_work(from: Str, to: Str) -> Bool {
-  (chalk_before, windings_before) = (copy @chalkings.value, copy @windings.value)
-  chest.move(from, to)
-  if not chest.has_failed {
-    @chalkings.change(it => rekey(edit it, from, to))
-    if not @chalkings.has_failed {
-      @windings.change(it => {
-        rekey(edit it, from, to)
-        if not it.has(to) { it[to] = [] }
-      })
-
-      if not @windings.has_failed { return true }
-      @windings.set(windings_before)
-    }
-
-    @chalkings.set(chalk_before)
-  }
-
-  chest.move(to, from)
-  false
 }
 
 pub fn point_at(peg: Peg?) { @pointed_at = peg }
@@ -250,12 +197,12 @@ pub fn start_over() { change_to(Plan(Game(@puzzle), [])) }
 
 pub fn step_back() {
   var work = work_in(@plan)
-  if @history.undo(edit work) { show(work) }
+  if @history.undo(edit work) { save(work) }
 }
 
 pub fn step_forward() {
   var work = work_in(@plan)
-  if @history.redo(edit work) { show(work) }
+  if @history.redo(edit work) { save(work) }
 }
 
 pub fn ask_for_hint() {
@@ -265,7 +212,7 @@ pub fn ask_for_hint() {
 }
 
 pub fn weave() {
-  chest.keep(@pattern.id, Cloth.weave(@game) else return)
+  chest.keep_cloth(@pattern.id, Cloth.weave(@game) else return)
   @is_woven = true
 }
 
@@ -285,16 +232,14 @@ fn wind_to(moves: [Peg]) { change_to(@plan.with_thread(Game.replay(@puzzle, move
 fn change_to(next: Plan) {
   (before, work) = (work_in(@plan), work_in(next))
   if work != before { @history.record(before) }
-  show(work)
+  save(work)
 }
 
-fn show(take work: Work) {
-  (id, has_moved) = (@pattern.id, work.moves != @game.moves)
+// The frame follows what's saved, so saving is what moves the thread and the chalk.
+fn save(take work: Work) {
+  has_moved = work.moves != @game.moves
   if has_moved { @selected_row = none }
-
-  // Chalk alone leaves the saved thread as it is, though it puts a linked pattern in the book.
-  @windings.change(it => if has_moved or not it.has(id) { it[id] = copy work.moves })
-  @chalkings.change(it => it[id] = copy work.chalk)
-  @last_shown = work
+  chest.save(@pattern.id, work, has_moved)
+  @last_saved = work
   return_to_frame()
 }

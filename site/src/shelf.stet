@@ -15,7 +15,7 @@ pub view Shelf() {
       <h2>"The pattern book"</h2><p>"{@woven_count} of {book.patterns.size} woven"</p>
     </header>
     <ul>
-      for pattern in book.patterns + play.own_patterns { <li><Swatch pattern={pattern}/></li> }
+      for pattern in book.patterns + chest.own_patterns { <li><Swatch pattern={pattern}/></li> }
     </ul>
   </nav>
 }
