@@ -1,5 +1,6 @@
 import icons { Icon }
 import widgets/toasts
+import ./address
 import ./help { Help }
 import ./keys
 import ./loom/loom { Loom }
@@ -10,10 +11,10 @@ import ./studio/studio { Studio }
 import ./woven { Woven }
 
 view Page() at "/" {
-  <title>"{play.pattern.name} · Wind the Dyed Thread"</title>
+  <title>"{address.pattern.name} · Wind the Dyed Thread"</title>
   <div class="page" id="top" on.keydown={keys.press(event)}>
     <Masthead/>
-    if play.is_link_broken {
+    if address.is_broken {
       <p class="alert warning">
         "That link doesn't lead to a pattern, so here's one from the book."
       </p>

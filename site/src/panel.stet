@@ -2,8 +2,10 @@
 import browser
 import icons { Icon }
 import widgets/toasts
+import ./address
 import ./drawing/lengths { Lengths }
 import ./drawing/shapes { MotifPicture }
+import ./history
 import ./play
 import ./preferences { Switches }
 import ./rename { Rename }
@@ -15,13 +17,13 @@ pub view Panel() {
     <div class="summary">
       <div class="name">
         <hgroup>
-          <h2>{play.pattern.name}</h2>
-          <p>{play.pattern.difficulty.label}</p>
+          <h2>{address.pattern.name}</h2>
+          <p>{address.pattern.difficulty.label}</p>
         </hgroup>
-        if play.is_painted { <Rename/> }
+        if address.is_painted { <Rename/> }
       </div>
       <div class="motif">
-        <MotifPicture motif={play.pattern.motif} role="img" aria-label="The motif to make"/>
+        <MotifPicture motif={address.pattern.motif} role="img" aria-label="The motif to make"/>
       </div>
       <dl>
         <div>
@@ -45,7 +47,7 @@ pub view Panel() {
 action copy_link() {
   skip if running
 
-  path: Href = "/?pattern={play.pattern.id}"
+  path: Href = "/?pattern={address.pattern.id}"
   if await Clipboard.write("{window.location.origin}{path}") {
     toasts.show("Copied. Whoever opens it gets this thread and these pegs.", kind: :success)
   } else {
@@ -65,10 +67,10 @@ view Tools() {
     <button disabled={not play.plan.can_follow()} on.click={play.follow_chalk()}>
       <Icon name={icons.route}/>"Follow the chalk"
     </button>
-    <button disabled={not play.history.can_undo()} on.click={play.step_back()}>
+    <button disabled={not history.can_undo} on.click={play.step_back()}>
       <Icon name={icons.undo_2}/>"Undo"
     </button>
-    <button disabled={not play.history.can_redo()} on.click={play.step_forward()}>
+    <button disabled={not history.can_redo} on.click={play.step_forward()}>
       <Icon name={icons.redo_2}/>"Redo"
     </button>
     <button disabled={play.plan.is_bare()} on.click={play.start_over()}>

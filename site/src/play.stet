@@ -1,26 +1,21 @@
 // The state of the game that's on the frame. Only the pegs that were chosen are stored, and the
 // rules work out everything else from them, so no handler can put the thread or the chalk in a
 // state that they don't allow.
-import router
-import extra/undo
+import ./address
 import ./chest { Work }
+import ./history
 import ./preferences
-import ./rules/book
 import ./rules/cloth { Cloth }
-import ./rules/design
 import ./rules/direction { Direction }
 import ./rules/game { Game }
 import ./rules/hint { Hint }
 import ./rules/line { Line }
-import ./rules/pattern { Pattern }
 import ./rules/peg { Peg, span }
 import ./rules/plan { Plan }
 import ./rules/routes
 import ./rules/score
 import ./rules/winding { Refusal }
 import ./sound
-
-pub var history = undo.History<Work>.new()
 
 // The work as this tab left it, by which it tells whether another has changed it.
 var last_saved = Work { moves: [], chalk: [] }
@@ -34,21 +29,12 @@ pub var refusal: Refusal? = none
 pub var advice: Hint? = none
 var is_woven = false
 
-// This is chosen just once, so that the pattern doesn't change at the moment that it's woven.
-var default_pattern = chest.first_unwoven()
-
-live linked_id = router.query("pattern") else @default_pattern.id
-live linked = book.find(@linked_id) else design.from_id(@linked_id)
-pub live is_link_broken = @linked is none
-
-pub live pattern = @linked else @default_pattern
-pub live is_painted = design.from_id(@pattern.id) is not none
-pub live puzzle = @pattern.puzzle()
+pub live puzzle = address.pattern.puzzle()
 pub live frame = @puzzle.solution.frame
-pub live game = Game.replay(@puzzle, chest.moves_for(@pattern.id))
+pub live game = Game.replay(@puzzle, chest.moves_for(address.pattern.id))
 pub live cloth = if @is_woven { Cloth.weave(@game) } else { none }
 pub live has_hint = score.percent(@game) < 100
-pub live plan = Plan(@game, chest.chalk_for(@pattern.id))
+pub live plan = Plan(@game, chest.chalk_for(address.pattern.id))
 pub live can_chalk = not @game.winding.is_finished()
 pub live selected_line = if @selected_row is some(row) { @plan.lines.get(row) } else { none }
 pub live is_chalking = @selected_line is not none
@@ -69,7 +55,7 @@ pub live outlook = routes.finished_directly(
 )
 
 task follow_pattern {
-  restart on @pattern.id
+  restart on address.pattern.id
 
   forget_session()
 }
@@ -79,7 +65,7 @@ task follow_pattern {
 pub fn follow_other_tab() {
   if @game.moves != @last_saved.moves {
     forget_session()
-  } else if work_in(@plan) != @last_saved or not chest.is_listed(@pattern.id) {
+  } else if work_in(@plan) != @last_saved or not chest.is_listed(address.pattern.id) {
     forget_steps()
   }
 }
@@ -92,27 +78,8 @@ fn forget_session() {
 }
 
 fn forget_steps() {
-  @history.clear()
+  history.forget()
   @last_saved = work_in(@plan)
-}
-
-// Adds a pattern to the person's own, and puts it on the frame.
-pub fn open(own: Pattern) {
-  chest.add(own.id)
-  router.push("/?pattern={own.id}")
-}
-
-// Whether a renaming would land on another pattern's work, since the two would have one id.
-pub fn is_taken(renamed: Pattern) -> Bool { renamed.id != @pattern.id and chest.has_work(renamed) }
-
-// Moves all that's saved of the pattern on the frame to its new id, and goes to that address.
-// Returns false, and leaves the pattern as it was, if that id is taken or the move can't be saved.
-pub fn rename(renamed: Pattern) -> Bool {
-  if renamed.id == @pattern.id { return true }
-  if not chest.move(copy @pattern.id, renamed) { return false }
-  router.replace("/?pattern={renamed.id}")
-  Window.scroll_to("top")  // On a phone, the name is well below the frame.
-  true
 }
 
 pub fn point_at(peg: Peg?) { @pointed_at = peg }
@@ -195,15 +162,9 @@ pub fn follow_chalk() {
 
 pub fn start_over() { change_to(Plan(Game(@puzzle), [])) }
 
-pub fn step_back() {
-  var work = work_in(@plan)
-  if @history.undo(edit work) { save(work) }
-}
+pub fn step_back() { save(history.step_back(work_in(@plan)) else return) }
 
-pub fn step_forward() {
-  var work = work_in(@plan)
-  if @history.redo(edit work) { save(work) }
-}
+pub fn step_forward() { save(history.step_forward(work_in(@plan)) else return) }
 
 pub fn ask_for_hint() {
   if not @has_hint { return }
@@ -212,7 +173,7 @@ pub fn ask_for_hint() {
 }
 
 pub fn weave() {
-  chest.keep_cloth(@pattern.id, Cloth.weave(@game) else return)
+  chest.keep_cloth(address.pattern.id, Cloth.weave(@game) else return)
   @is_woven = true
 }
 
@@ -230,8 +191,8 @@ fn wind_to(moves: [Peg]) { change_to(@plan.with_thread(Game.replay(@puzzle, move
 
 // Makes a change that Undo can take back.
 fn change_to(next: Plan) {
-  (before, work) = (work_in(@plan), work_in(next))
-  if work != before { @history.record(before) }
+  work = work_in(next)
+  history.record(work_in(@plan), work)
   save(work)
 }
 
@@ -239,7 +200,7 @@ fn change_to(next: Plan) {
 fn save(take work: Work) {
   has_moved = work.moves != @game.moves
   if has_moved { @selected_row = none }
-  chest.save(@pattern.id, work, has_moved)
+  chest.save(address.pattern.id, work, has_moved)
   @last_saved = work
   return_to_frame()
 }

@@ -1,15 +1,27 @@
-// The button that renames a painted pattern, and the dialog that it opens.
+// Renaming a painted pattern, with the button and the dialog for that.
 import widgets/dialog
+import ./address
+import ./chest
 import ./name_field { NameField }
-import ./play
 import ./rules/design { longest_name }
+import ./rules/pattern { Pattern }
+
+// Moves the work that's on the frame to its pattern's new id, and goes to that address. Returns
+// false, and leaves the pattern as it was, if that id is taken or the move can't be saved.
+fn rename_to(renamed: Pattern) -> Bool {
+  if renamed.id == address.pattern.id { return true }
+  if not chest.move(copy address.pattern.id, renamed) { return false }
+  address.replace_with(renamed)
+  Window.scroll_to("top")  // On a phone, the name is well below the frame.
+  true
+}
 
 pub view Rename() {
   var is_open = false
 
   // Back can change the pattern while the dialog is open.
   task follow_pattern {
-    restart on play.pattern.id
+    restart on address.pattern.id
 
     @is_open = false
   }
@@ -19,15 +31,15 @@ pub view Rename() {
 }
 
 view NameDialog(on.close) {
-  var typed = play.pattern.name
+  var typed = address.pattern.name
   var unsaved_id: Text? = none
-  live renamed = design.renamed(play.pattern.id, @typed)
-  live is_taken = @renamed is some(it) and play.is_taken(it)
+  live renamed = design.renamed(address.pattern.id, @typed)
+  live is_taken = @renamed is some(it) and it.id != address.pattern.id and chest.has_work(it)
   live has_failed = @renamed is some(it) and it.id == @unsaved_id
 
   fn save() {
     pattern = @renamed else return
-    if play.rename(pattern) { on.close() } else { @unsaved_id = pattern.id }
+    if rename_to(pattern) { on.close() } else { @unsaved_id = pattern.id }
   }
 
   <dialog.Dialog aria-label="Rename this pattern" on.close={on.close()}>

@@ -1,8 +1,8 @@
 // The pattern book, with a link to each pattern.
+import ./address
 import ./chest
 import ./drawing/fibers
 import ./drawing/shapes { MotifPicture, Strokes }
-import ./play
 import ./rules/book
 import ./rules/cloth { Cloth }
 import ./rules/pattern { Pattern }
@@ -25,7 +25,7 @@ view Swatch(pattern: Pattern) {
 
   <a
     href="/?pattern={pattern.id}"
-    aria-current={if pattern.id == play.pattern.id { "page" }}
+    aria-current={if pattern.id == address.pattern.id { "page" }}
     on.click={Window.scroll_to("top")}
   >
     <div class="swatch" class.woven={@cloth is not none}>

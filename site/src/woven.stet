@@ -1,6 +1,7 @@
 // The finished cloth, which takes the frame's place.
 import browser
 import icons { Icon }
+import ./address
 import ./drawing/shapes { Strokes }
 import ./drawing/weaving
 import ./play
@@ -12,7 +13,9 @@ pub view Woven(cloth: Cloth) {
   live drawing = weaving.draw(cloth)
 
   fn download() {
-    Files.download(File([@drawing.to_svg()], "{play.pattern.name} ikat.svg", type: "image/svg+xml"))
+    Files.download(
+      File([@drawing.to_svg()], "{address.pattern.name} ikat.svg", type: "image/svg+xml")
+    )
   }
 
   <p class="caption" id="verdict" tabindex="-1" autofocus>{words.verdict(cloth.percent)}</p>
@@ -27,7 +30,7 @@ pub view Woven(cloth: Cloth) {
       <Icon name={icons.arrow_left}/>"Back to the frame"
     </button>
     <button on.click={download()}><Icon name={icons.download}/>"Save picture"</button>
-    if book.after(play.pattern.id) is some(next) {
+    if book.after(address.pattern.id) is some(next) {
       <a class="button onward" href="/?pattern={next.id}">
         "Next: {next.name}"<Icon name={icons.arrow_right}/>
       </a>

@@ -1,4 +1,5 @@
 // The frame, with its pegs and its thread.
+import ../address
 import ../hovering
 import ../play
 import ../preferences
@@ -49,7 +50,7 @@ view PegFrame() {
 
   // A drag mustn't carry over from one frame to the next.
   task let_go {
-    restart on play.pattern.id
+    restart on address.pattern.id
 
     hand.cancel()
   }

@@ -1,7 +1,8 @@
 // The dialog in which to paint a motif, and have a thread dyed for it.
 import widgets/dialog
+import ../address
+import ../chest
 import ../name_field { NameField }
-import ../play
 import ../rules/design { fewest_rows }
 import ../rules/dyer { Difficulty }
 import ../rules/thread { Dye }
@@ -15,7 +16,9 @@ pub view Studio(edit is_open: Bool) {
   live pattern = draft.drawing.to_pattern(draft.name, @difficulty)
 
   fn dye_thread() {
-    play.open(@pattern else return)
+    dyed = @pattern else return
+    chest.add(dyed.id)
+    address.go_to(dyed)
     @is_open = false
   }
 
