@@ -4,7 +4,7 @@ import storage
 import ./play
 import ./rules/book
 import ./rules/cloth { Cloth, StoredCloth, find_kept, keep_best }
-import ./rules/design
+import ./rules/link
 import ./rules/pattern { Pattern }
 import ./rules/peg { Peg }
 import ./rules/rekey { rekey }
@@ -42,7 +42,7 @@ pub fn first_unwoven() -> Pattern {
 
 // The windings are also the list of the patterns that someone has taken up, so one that isn't wound
 // yet has an empty winding. The book shows the painted ones after its own twelve.
-pub live own_patterns = @windings.value.keys().filter_map(id => design.from_id(id))
+pub live own_patterns = @windings.value.keys().filter_map(id => link.from_id(id))
 
 pub fn is_listed(id: Str) -> Bool { @windings.value.has(id) }
 

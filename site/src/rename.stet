@@ -3,7 +3,8 @@ import widgets/dialog
 import ./address
 import ./chest
 import ./name_field { NameField }
-import ./rules/design { longest_name }
+import ./rules/link
+import ./rules/naming { longest_name }
 import ./rules/pattern { Pattern }
 
 // Moves the work that's on the frame to its pattern's new id, and goes to that address. Returns
@@ -33,7 +34,7 @@ pub view Rename() {
 view NameDialog(on.close) {
   var typed = address.pattern.name
   var unsaved_id: Text? = none
-  live renamed = design.renamed(address.pattern.id, @typed)
+  live renamed = link.renamed(address.pattern.id, @typed)
   live is_taken = @renamed is some(it) and it.id != address.pattern.id and chest.has_work(it)
   live has_failed = @renamed is some(it) and it.id == @unsaved_id
 

@@ -1,7 +1,7 @@
 import random
 import ./rules/book
-import ./rules/design
 import ./rules/dyer { Difficulty }
+import ./rules/link
 import ./rules/samples { Cells, at, drawn, played }
 
 test "a dead end is pointed out" {
@@ -31,7 +31,7 @@ test "a cloth is misty from 70%, and fine from 90%" {
 
 test "a long way into a blank row isn't said to blur it" {
   // The dyer's turns are all 9, but 9, 15 and 3 make the motif too.
-  stripes = design.from_id("gentle_mmm-...-ggg_Stripes") else panic("it was refused")
+  stripes = link.from_id("gentle_mmm-...-ggg_Stripes") else panic("it was refused")
   game = Game.replay(stripes.puzzle(), [at(-4, 3), at(0, 3), at(13, 0), at(13, 3), at(13, 6)])
   expect score.percent(game.after([at(9, 6), at(0, 9)])) == 100
   expect progress(game) == "The shortest way into row 2 is 6 too long, but the row still lines up."
@@ -46,7 +46,7 @@ test "a length that the free pegs can't make isn't asked for" {
 }
 
 test "a blank row isn't said to blur, even if its length can't be made" {
-  gap = design.from_id("gentle_i-.-m_Gap") else panic("it was refused")
+  gap = link.from_id("gentle_i-.-m_Gap") else panic("it was refused")
   game = Game.replay(gap.puzzle(), [at(0, 3)])
   expect progress(game) == "The free pegs can't make 19, but the shortest way still lines up row 2."
   expect score.is_lined_up(game.after([at(3, 6)]), 1)

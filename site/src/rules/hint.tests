@@ -3,6 +3,7 @@ import ./book
 import ./design { fewest_rows, grid_size }
 import ./dyer { Difficulty }
 import ./frame { Side, starting_side }
+import ./link
 import ./routes { led_along }
 import ./samples { Cells, at, drawn, played }
 import ./pattern { Pattern }
@@ -66,7 +67,7 @@ test "hints finish the smallest, the narrowest and the largest drawings" {
 
 test "hints finish a link with blank edges, or with no dye at all" {
   id = "knotty_{each(".-.-.", "...-.i.-...", "i-.-.-.")}_Blank"
-  expect_hints_to_finish(design.from_id(id) else panic("it was refused"), each(0..10))
+  expect_hints_to_finish(link.from_id(id) else panic("it was refused"), each(0..10))
 }
 
 // Tries every move, to see if a player who obeys the numbers on the pegs can still score 100%.
@@ -109,7 +110,7 @@ test "a hint leads on if the game can be won, and else unwinds the least that it
 
 test "a hint doesn't unwind a blank row that's lined up, though the dyer's started elsewhere" {
   // The dyer's turns are 9, 11 and 9. After 9 and 3, a last turn of 8 + 5 + 4 still scores 100%.
-  stripes = design.from_id("gentle_mmm-...-mmm_Stripes") else panic("it was refused")
+  stripes = link.from_id("gentle_mmm-...-mmm_Stripes") else panic("it was refused")
   game = Game.replay(stripes.puzzle(), [at(-4, 0), at(0, 3), at(9, 6)])
   expect score.percent(game.after([at(-8, 6), at(-4, 9), at(0, 9)])) == 100
   expect Hint.find(game) == :lead_to(at(-8, 6))

@@ -4,7 +4,7 @@
 import codec
 import sha256
 import ./book
-import ./design
+import ./link
 import ./thread { bands }
 
 // This has a paragraph for each of the book's patterns, and for some links.
@@ -13,7 +13,7 @@ const published: Str = embed "published.txt"
 // Writes out all that a player can tell about a puzzle. That leaves out the dyer's own pegs, since
 // any detours of the same lengths will do.
 fn describe(id: Str) -> Text {
-  puzzle = (book.find(id) else design.from_id(id) else return "{id} is gone").puzzle()
+  puzzle = (book.find(id) else link.from_id(id) else return "{id} is gone").puzzle()
   turns = List.filled_by(puzzle.motif.rows.size, row => "{puzzle.turn_length(row)}")
   lengths = bands(puzzle.thread.units).map(band => "{band.length}{band.dye.letter}")
   var text = "{id}\nwidth: {puzzle.motif.width()}\nturns: {turns.join(" ")}"

@@ -10,6 +10,7 @@ import ./design { Cell, Design, grid_size }
 import ./dyer { Difficulty }
 import ./frame { Frame }
 import ./game { Game }
+import ./link
 import ./motif { Motif }
 import ./pattern { Pattern }
 import ./peg { Peg }
@@ -71,5 +72,5 @@ pub fn drawn(
   // Two corners keep it from being cropped.
   drawing.paint(Cell { row: 0, column: 0 }, :indigo, false)
   drawing.paint(Cell { row: rows - 1, column: columns - 1 }, :madder, false)
-  drawing.to_pattern("Doodle", difficulty) else panic("the studio refused a drawing")
+  link.from_design(drawing, "Doodle", difficulty) else panic("the studio refused a drawing")
 }

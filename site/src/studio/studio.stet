@@ -5,6 +5,8 @@ import ../chest
 import ../name_field { NameField }
 import ../rules/design { fewest_rows }
 import ../rules/dyer { Difficulty }
+import ../rules/link
+import ../rules/naming { default_name }
 import ../rules/thread { Dye }
 import ./draft
 import ./grid { Grid }
@@ -13,7 +15,7 @@ pub view Studio(edit is_open: Bool) {
   var dye = Dye.indigo
   var is_mirrored = true
   var difficulty = Difficulty.steady
-  live pattern = draft.drawing.to_pattern(draft.name, @difficulty)
+  live pattern = link.from_design(draft.drawing, draft.name, @difficulty)
 
   fn dye_thread() {
     dyed = @pattern else return
@@ -47,7 +49,7 @@ pub view Studio(edit is_open: Bool) {
         <label><input type="checkbox" role="switch" checked={edit @is_mirrored}/>"Mirror"</label>
         <NameField
           id="draft-name"
-          placeholder="My motif"
+          placeholder={default_name}
           text={draft.name}
           on.type={draft.rename(value)}
         />
