@@ -5,11 +5,11 @@ import ./address
 import ./chest { Work }
 import ./history
 import ./preferences
+import ./rules/choice { Choice }
 import ./rules/cloth { Cloth }
 import ./rules/direction { Direction }
 import ./rules/game { Game }
 import ./rules/hint { Hint }
-import ./rules/line { Line }
 import ./rules/peg { Peg, span }
 import ./rules/plan { Plan }
 import ./rules/routes
@@ -84,34 +84,17 @@ fn forget_steps() {
 
 pub fn point_at(peg: Peg?) { @pointed_at = peg }
 
-// Leads the thread to a free peg, or unwinds it to one that holds it, and likewise for chalk.
+pub fn choice_at(peg: Peg) -> Choice { Choice.of(@plan, @selected_line, peg) }
+
 pub fn choose(peg: Peg) {
-  if @selected_line is some(line) {
-    choose_in_chalk(line, peg)
-  } else if @game.winding.holds(peg) {
-    wind_to(@game.moves_up_to(peg))
-  } else {
-    lead(peg)
+  match choice_at(peg) {
+    :lead => lead(peg)
+    :unwind => wind_to(@game.moves_up_to(peg))
+    :select(row) => select(row)
+    :extend(line) => change_to(@plan.with_line(line.row, line.pegs + [peg]))
+    :cut_back(line) => change_to(@plan.with_line(line.row, line.pegs_up_to(peg)))
+    :refused(reason) => @refusal = reason
   }
-}
-
-fn choose_in_chalk(line: Line, peg: Peg) {
-  if row_to_select(peg) is some(row) {
-    select(row)
-  } else if line.holds(peg) {
-    change_to(@plan.with_line(line.row, line.pegs_up_to(peg)))
-  } else if line.refusal(peg) is some(reason) {
-    @refusal = reason
-  } else {
-    change_to(@plan.with_line(line.row, line.pegs + [peg]))
-  }
-}
-
-// While one row is selected, the first peg of any other that's unwound selects that.
-pub fn row_to_select(peg: Peg) -> Int? {
-  selected = try @selected_row
-  unwound = @plan.lines[@game.winding.next_row()..]
-  unwound.first_where(line => line.row != selected and line.goal() == peg)?.row
 }
 
 pub fn toggle_chalking() {
@@ -125,9 +108,7 @@ fn select(row: Int?) {
   return_to_frame()
 }
 
-pub fn lead(peg: Peg) {
-  @refusal = @game.refusal(peg)
-  if @refusal is not none { return }
+fn lead(peg: Peg) {
   if preferences.has_sound and span(@game.winding.tip(), peg) is some(length) {
     sound.pluck(length)
   }

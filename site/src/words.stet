@@ -1,4 +1,5 @@
 // What the page says about a game.
+import ./rules/choice { Choice }
 import ./rules/direction { Direction }
 import ./rules/game { Game }
 import ./rules/hint { Hint }
@@ -21,15 +22,30 @@ pub table refusal(reason: Refusal) -> Str {
   :no_way        => "The thread can't go that way."
 }
 
+// Tells a screen reader what choosing a peg would do.
+pub fn peg_label(game: Game, peg: Peg, choice: Choice, clashes: Bool) -> Text {
+  deed: Text = match choice {
+    :lead => move(game, peg)
+    :unwind => "Unwind to here"
+    :select(row) => "Chalk row {row + 1}"
+    :extend(line) => chalk_move(line, peg)
+    :cut_back(line) if peg == line.start() => "Rub out the line"
+    :cut_back(_) => "Cut the line back to here"
+    :refused(_) => "Out of reach"
+  }
+
+  if clashes { "{deed}. It clashes" } else { deed }
+}
+
 // Names the move to a peg that the thread can reach.
-pub fn move(game: Game, peg: Peg) -> Text {
+fn move(game: Game, peg: Peg) -> Text {
   winding = game.winding
   crossing = if peg == winding.goal() { ", and across row {winding.next_row() + 1}" } else { "" }
   "{step(winding.tip(), peg)}{crossing}"
 }
 
 // Names the move to a peg that a line can reach.
-pub fn chalk_move(line: Line, peg: Peg) -> Text {
+fn chalk_move(line: Line, peg: Peg) -> Text {
   arrival = if peg == line.goal() { ", to row {line.row + 1}" } else { "" }
   "Chalk {step(line.tip(), peg).lower_ascii()}{arrival}"
 }

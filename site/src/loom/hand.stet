@@ -43,7 +43,7 @@ pub fn move(point: Point, event: PointerEvent) {
   @position = point
   if play.is_chalking { return }
   if peg_near(point, catch_radius) is some(peg) {
-    play.lead(peg)
+    play.choose(peg)
   } else if previous_peg() is some(peg) and point.distance_to(peg) < catch_radius {
     play.choose(peg)
   } else {
@@ -56,7 +56,7 @@ pub fn release(event: PointerEvent) {
   if not play.is_chalking
       and @position is some(point)
       and peg_near(point, drop_radius) is some(peg) {
-    play.lead(peg)
+    play.choose(peg)
   }
 
   cancel()

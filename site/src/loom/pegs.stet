@@ -2,7 +2,7 @@
 import ../play
 import ../preferences
 import ../rules/frame { knot }
-import ../rules/peg { Peg, span }
+import ../rules/peg { Peg }
 import ../rules/score
 import ../words
 import ./hand
@@ -24,9 +24,10 @@ pub view Pegs() {
 
 // The empty move handler makes a pressed peg follow the pointer, even outside the frame.
 view PegButton(peg: Peg, row: Int? = none) {
-  live is_reachable = play.reachable.has(peg)
-  live is_held = play.selected_line?.holds(peg) else play.game.winding.holds(peg)
-  live is_selectable = play.row_to_select(peg) is not none
+  live choice = play.choice_at(peg)
+  live is_reachable = @choice is :lead | :extend(_)
+  live is_held = @choice is :unwind | :cut_back(_)
+  live is_selectable = @choice is :select(_)
   live clashes = play.plan.clashes_at(peg)
   live is_hinted = play.advice?.peg() == peg
 
@@ -40,7 +41,7 @@ view PegButton(peg: Peg, row: Int? = none) {
     transform="translate({peg.x} {peg.y})"
     role="button"
     tabindex={if @is_reachable or @is_hinted or @is_selectable { 0 } else { -1 }}
-    aria-label={if @clashes { "{label(peg)}. It clashes" } else { label(peg) }}
+    aria-label={words.peg_label(play.game, peg, @choice, @clashes)}
     on.pointerdown={hand.press(peg, event)}
     on.pointermove={}
     on.click={hand.click(peg, event)}
@@ -70,21 +71,6 @@ view PegButton(peg: Peg, row: Int? = none) {
       }
     }
   </g>
-}
-
-// What choosing a peg would do.
-fn label(peg: Peg) -> Text {
-  if play.selected_line is some(line) {
-    if play.reachable.has(peg) { return words.chalk_move(line, peg) }
-    if play.row_to_select(peg) is some(row) { return "Chalk row {row + 1}" }
-    if peg == line.start() { return "Rub out the line" }
-    if line.holds(peg) { return "Cut the line back to here" }
-  } else {
-    if play.reachable.has(peg) { return words.move(play.game, peg) }
-    if play.game.winding.holds(peg) { return "Unwind to here" }
-  }
-
-  "Out of reach"
 }
 
 type RowState = later | next | lined_up | adrift
