@@ -14,8 +14,8 @@ import ./rules/peg { Peg, span }
 import ./rules/plan { Plan }
 import ./rules/routes
 import ./rules/score
-import ./rules/winding { Refusal }
 import ./sound
+import ./words { Complaint }
 
 // The work as this tab left it, by which it tells whether another has changed it.
 var last_saved = Work { moves: [], chalk: [] }
@@ -25,7 +25,7 @@ var selected_row: Int? = none
 
 // This is the peg that has the pointer or the focus.
 var pointed_at: Peg? = none
-pub var refusal: Refusal? = none
+pub var complaint: Complaint? = none
 pub var advice: Hint? = none
 var is_woven = false
 
@@ -93,7 +93,7 @@ pub fn choose(peg: Peg) {
     :select(row) => select(row)
     :extend(line) => change_to(@plan.with_line(line.row, line.pegs + [peg]))
     :cut_back(line) => change_to(@plan.with_line(line.row, line.pegs_up_to(peg)))
-    :refused(reason) => @refusal = reason
+    :refused(reason) => @complaint = :refused(reason)
   }
 }
 
@@ -122,7 +122,7 @@ pub fn steer(direction: Direction) {
   if @reachable.first_where(it => Direction.between(@tip, it) == direction) is some(peg) {
     choose(peg)
   } else {
-    @refusal = if @game.winding.is_finished() { :finished } else { :no_way }
+    @complaint = if @game.winding.is_finished() { :refused(:finished) } else { :no_way }
   }
 }
 
@@ -162,7 +162,7 @@ pub fn weave() {
 pub fn return_to_frame() {
   @is_woven = false
   @advice = none
-  @refusal = none
+  @complaint = none
   @pointed_at = none
 }
 

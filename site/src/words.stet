@@ -12,14 +12,23 @@ import ./rules/winding { Refusal }
 
 const how_to_unwind = "Choose a wound peg to unwind to it."
 
-pub table refusal(reason: Refusal) -> Str {
+// Why nothing moved. Either the rules refused a peg, or a direction key found none to choose.
+pub type Complaint = refused(Refusal) | no_way
+
+pub fn complaint(given: Complaint) -> Str {
+  match given {
+    :refused(reason) => refusal(reason)
+    :no_way => "The thread can't go that way."
+  }
+}
+
+table refusal(reason: Refusal) -> Str {
   :finished      => "Every row is wound. Choose a wound peg to unwind to it."
   :out_of_turn   => "That peg isn't part of this turn. Choose a ringed one."
   :crooked       => "The thread only runs level, upright, or on a slant of 4 across and 3 down."
   :taken         => "That peg already holds the thread."
   :blocked       => "Another peg is in the way."
   :out_of_thread => "There isn't enough thread left for that."
-  :no_way        => "The thread can't go that way."
 }
 
 // Tells a screen reader what choosing a peg would do.

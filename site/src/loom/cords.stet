@@ -20,7 +20,7 @@ pub view Cords() {
   if play.outlook is some(outlook) {
     <path class="outlook" d={turns.outline(outlook, @winding.used())}/>
   }
-  if hand.position is some(end) and not @winding.is_finished() and not play.is_chalking {
+  if hand.thread_end is some(end) and not @winding.is_finished() {
     <path class="in-hand" d="M{@winding.tip().x} {@winding.tip().y}L{end.x} {end.y}"/>
   }
   <path class="shadow" d={turns.outline(@winding, 0)}/>

@@ -1,5 +1,5 @@
 // Dragging the thread. It catches on each peg that it's pulled over, and comes off again if it's
-// pulled back to the peg before. While someone is chalking, a drag only holds the frame still.
+// pulled back to the peg before.
 import ../play
 import ../rules/peg { Peg }
 import ./board { Point }
@@ -17,14 +17,18 @@ data Grip { pointer: Int, peg: Peg, pressed_at: Point, layout: Layout }
 var grip: Grip? = none
 var was_dragged = false
 
-// Where the end of the thread is being held, in the frame's units.
-pub var position: Point? = none
+// Where the pointer is during a drag, in the frame's units.
+var position: Point? = none
+pub live is_dragging = @position is not none
+
+// Where the end of the thread is being held. While someone is chalking, a drag has no hold of it.
+pub live thread_end = if play.is_chalking { none } else { @position }
 
 // The frame is held still from the press, so that no other peg can come under the pointer.
 pub live held_layout = @grip?.layout
 
 pub fn press(peg: Peg, event: PointerEvent) {
-  is_second_finger = @position is not none and @grip?.pointer != event.id
+  is_second_finger = @is_dragging and @grip?.pointer != event.id
   if event.button != 0 or is_second_finger { return }
   @grip = Grip { pointer: event.id, peg, pressed_at: on_screen(event), layout: Layout.measure() }
   @was_dragged = false
@@ -34,14 +38,13 @@ pub fn press(peg: Peg, event: PointerEvent) {
 pub fn move(point: Point, event: PointerEvent) {
   held = @grip else return
   if held.pointer != event.id { return }
-  if not @was_dragged {
-    if held.pressed_at.distance(on_screen(event)) < click_slop { return }
-    @was_dragged = true
-    if not play.is_chalking { play.choose(held.peg) }
-  }
-
+  is_starting = not @was_dragged
+  if is_starting and held.pressed_at.distance(on_screen(event)) < click_slop { return }
+  @was_dragged = true
   @position = point
-  if play.is_chalking { return }
+
+  if @thread_end is none { return }
+  if is_starting { play.choose(held.peg) }
   if peg_near(point, catch_radius) is some(peg) {
     play.choose(peg)
   } else if previous_peg() is some(peg) and point.distance_to(peg) < catch_radius {
@@ -53,11 +56,7 @@ pub fn move(point: Point, event: PointerEvent) {
 
 pub fn release(event: PointerEvent) {
   if @grip?.pointer != event.id { return }
-  if not play.is_chalking
-      and @position is some(point)
-      and peg_near(point, drop_radius) is some(peg) {
-    play.choose(peg)
-  }
+  if @thread_end is some(point) and peg_near(point, drop_radius) is some(peg) { play.choose(peg) }
 
   cancel()
 }

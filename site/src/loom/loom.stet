@@ -20,8 +20,8 @@ pub view Loom() {
     role="status"
     style.height={if hand.held_layout is some(held) { "{held.caption_height}px" }}
   >
-    if play.refusal is some(reason) {
-      {words.refusal(reason)}
+    if play.complaint is some(complaint) {
+      {words.complaint(complaint)}
     } else if play.advice is some(hint) {
       {words.advice(play.game, hint)}
     } else if play.selected_line is some(line) {
@@ -34,7 +34,7 @@ pub view Loom() {
   if play.game.winding.is_finished() {
     <div class="afterward">
       // Taking the focus can scroll the page, so that waits for a drag to end.
-      <button class="onward" autofocus={hand.position is none} on.click={play.weave()}>
+      <button class="onward" autofocus={not hand.is_dragging} on.click={play.weave()}>
         "Weave the cloth"
       </button>
     </div>

@@ -5,7 +5,7 @@ import ./peg { Peg, is_distance, is_on_a_line, row_gap, runs_through, span }
 // `along` is the length of thread from the knot to this peg.
 pub data Stop { peg: Peg, along: Int }
 
-pub type Refusal = finished | out_of_turn | crooked | taken | blocked | out_of_thread | no_way
+pub type Refusal = finished | out_of_turn | crooked | taken | blocked | out_of_thread
 
 // `starts` has the length of thread from the knot to the start of each row that's been crossed.
 pub type Winding {
