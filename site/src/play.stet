@@ -14,6 +14,7 @@ import ./rules/peg { Peg, span }
 import ./rules/plan { Plan }
 import ./rules/routes
 import ./rules/score
+import ./rules/winding { led_to }
 import ./sound
 import ./words { Complaint }
 
@@ -47,11 +48,7 @@ pub live aim = @reachable.first_where(peg => @pointed_at == peg)
 // Where the rest of the thread would fall if it went to the peg that's aimed at, and then took no
 // more detours.
 pub live outlook = routes.finished_directly(
-  if not @is_chalking and @aim is some(peg) {
-    routes.led_to(@game.winding, peg)
-  } else {
-    @game.winding
-  }
+  if not @is_chalking and @aim is some(peg) { led_to(@game.winding, peg) } else { @game.winding }
 )
 
 task follow_pattern {

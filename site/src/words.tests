@@ -62,7 +62,7 @@ test "what the caption foretells of a row comes true" (
   while rng.choice(game.reachable()) is some(peg) {
     (said, row) = (progress(game), game.winding.next_row())
     direct = game.after(routes.shortest(game.winding) else [])
-    exact = routes.arriving_at(game.winding, game.winding.used() + game.slack())
+    exact = routes.all_arriving_at(game.winding, game.winding.used() + game.slack())
     if said.contains("can't make") { expect exact.is_empty() }
     if said.lower_ascii().contains("unwind") {
       expect not score.is_lined_up(direct, row)

@@ -5,8 +5,8 @@ import ./frame { Frame }
 import ./motif { Motif }
 import ./peg { Peg, column_gap, row_gap }
 import ./puzzle { Puzzle }
-import ./routes { led_along, led_to }
-import ./winding { Winding }
+import ./routes
+import ./winding { Winding, led_along, led_to }
 
 // `reach` is the number of columns of side pegs. A detour wanders for up to `steps` pegs before
 // it heads for its row, and uses at most `longest` units of thread.

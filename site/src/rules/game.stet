@@ -2,8 +2,7 @@
 import ./frame { knot }
 import ./peg { Peg, is_distance, span }
 import ./puzzle { Puzzle }
-import ./routes { led_to }
-import ./winding { Refusal, Winding, is_one_move_on }
+import ./winding { Refusal, Winding, is_one_move_on, led_to }
 
 // `moves` has the pegs that the player chose, which is all that's needed to wind it again.
 pub type Game {

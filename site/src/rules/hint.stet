@@ -4,9 +4,9 @@ import ./frame { knot }
 import ./game { Game }
 import ./peg { Peg }
 import ./puzzle { Puzzle }
-import ./routes { led_to }
+import ./routes { Budget }
 import ./score
-import ./winding { Winding }
+import ./winding { Winding, led_to }
 
 // Short turns into blank rows leave a long one to be made up. One hint tries at most this many
 // moves in looking for such turns.
@@ -23,7 +23,8 @@ pub fn Hint.peg(self) -> Peg {
   }
 }
 
-// Returns none if the picture is already perfect.
+// Returns none if the picture is already perfect. Only tests pass `tries`, to see what a hint does
+// when they run out.
 pub fn Hint.find(game: Game, tries: Int = long_turn_tries) -> Hint? {
   claim (result is none) == (score.percent(game) == 100)
 
@@ -33,11 +34,11 @@ pub fn Hint.find(game: Game, tries: Int = long_turn_tries) -> Hint? {
 
   if score.percent(game) == 100 { return none }
   turns = choices_for_turns(game.puzzle)
-  var tries_left = tries
-  if winning_move(game, turns, edit tries_left) is some(peg) { return :lead_to(peg) }
+  var budget = Budget.tries(tries)
+  if winning_move(game, turns, edit budget) is some(peg) { return :lead_to(peg) }
   for kept in reverse 1..game.moves.size {
     unwound = Game.replay(copy game.puzzle, game.moves[..kept])
-    if winning_move(unwound, turns, edit tries_left) is not none {
+    if winning_move(unwound, turns, edit budget) is not none {
       return :unwind_to(game.moves[kept - 1])
     }
   }
@@ -49,7 +50,7 @@ pub fn Hint.find(game: Game, tries: Int = long_turn_tries) -> Hint? {
 fn choices_for_turns(puzzle: Puzzle) -> List<Choices> {
   var winding = Winding(copy puzzle.solution.frame), turns = List<Choices>()
   for row in 0..winding.frame.row_count {
-    turns.push(routes.arriving_at(winding, winding.used() + puzzle.turn_length(row)))
+    turns.push(routes.all_arriving_at(winding, winding.used() + puzzle.turn_length(row)))
     winding = led_to(winding, winding.goal())
   }
 
@@ -58,7 +59,7 @@ fn choices_for_turns(puzzle: Puzzle) -> List<Choices> {
 
 // A move after which every row to come can still start where the dyer's did. The wound rows only
 // have to be lined up, which a blank one may be wherever it started.
-fn winning_move(game: Game, turns: [Choices], edit tries: Int) -> Peg? {
+fn winning_move(game: Game, turns: [Choices], edit budget: Budget) -> Peg? {
   claim if result is some(peg) { game.allows(peg) }
 
   (winding, wanted) = (game.winding, game.puzzle.solution.starts)
@@ -72,9 +73,9 @@ fn winning_move(game: Game, turns: [Choices], edit tries: Int) -> Peg? {
 
   // A turn that's no longer than the dyer's uses no tries, so a hint always leads on from the knot.
   found = if game.slack() <= game.puzzle.turn_length(row) {
-    routes.arriving_at(winding, wanted[row])
+    routes.all_arriving_at(winding, wanted[row])
   } else {
-    routes.first_arriving_at(winding, wanted[row], edit tries)
+    routes.some_arriving_at(winding, wanted[row], edit budget)
   }
 
   route = try found.first_where(it => can_make_all(avoiding(this_side, it)))

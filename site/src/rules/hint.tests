@@ -4,9 +4,9 @@ import ./design { fewest_rows, grid_size }
 import ./dyer { Difficulty }
 import ./frame { Side, starting_side }
 import ./link
-import ./routes { led_along }
 import ./samples { Cells, at, drawn, played }
 import ./pattern { Pattern }
+import ./winding { led_along }
 
 test "a hint carries on from a detour that the dyer didn't take" {
   expect Hint.find(played([at(-4, 3)])) == :lead_to(at(0, 3))
@@ -123,7 +123,7 @@ fn hurried(pattern: Pattern, edit rng: Rng) -> Game {
   for row, dyes in pattern.motif.rows {
     if dyes.any(dye => dye != :undyed) {
       if game.slack() > pattern.difficulty.longest { break }
-      ways = routes.arriving_at(game.winding, game.puzzle.solution.starts[row])
+      ways = routes.all_arriving_at(game.winding, game.puzzle.solution.starts[row])
       game = game.after(rng.choice(ways) else break)
       continue
     }
@@ -188,7 +188,7 @@ fn plain_hint(game: Game) -> Hint {
 fn plain_move(game: Game) -> Peg? {
   (winding, row) = (game.winding, game.winding.next_row())
   if winding.is_finished() or score.rows_lined_up(game) < row { return none }
-  route = try routes.arriving_at(winding, game.puzzle.solution.starts[row]).first_where(it => {
+  route = try routes.all_arriving_at(winding, game.puzzle.solution.starts[row]).first_where(it => {
     [Side.left, :right].all(side => can_finish(game.puzzle, led_along(winding, it), side))
   })
 
@@ -202,7 +202,7 @@ fn can_finish(puzzle: Puzzle, winding: Winding, side: Side) -> Bool {
     return can_finish(puzzle, led_to(winding, winding.goal()), side)
   }
 
-  choices = routes.arriving_at(winding, winding.used() + puzzle.turn_length(row))
+  choices = routes.all_arriving_at(winding, winding.used() + puzzle.turn_length(row))
   choices.any(route => can_finish(puzzle, led_along(winding, route), side))
 }
 

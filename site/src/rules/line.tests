@@ -1,8 +1,7 @@
 import random
 import ./book
-import ./routes { led_along }
 import ./samples { at, small_frame }
-import ./winding { Winding }
+import ./winding { Winding, led_along }
 
 fn chalked(row: Int, pegs: [Peg]) -> Line { Line.replay(small_frame(), row, pegs) }
 

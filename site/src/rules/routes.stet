@@ -1,20 +1,10 @@
 // Searches for ways into the next row. A route lists the pegs to lead the thread to, and ends
 // with the row's first peg.
+//
+// Use these when you need the routes themselves. To ask only whether a turn can have some length,
+// use sweep.stet, which names no route, but is quick however long the turn is.
 import ./peg { Peg, is_distance, span }
-import ./winding { Winding }
-
-// The winding after one more move, which has to be a legal one.
-pub fn led_to(take winding: Winding, peg: Peg) -> Winding {
-  var next = winding
-  next.lead(peg) catch reason { panic("a move that was offered was refused: {reason.name}") }
-  next
-}
-
-pub fn led_along(take winding: Winding, route: [Peg]) -> Winding {
-  var next = winding
-  for peg in route { next = led_to(next, peg) }
-  next
-}
+import ./winding { Winding, led_along, led_to }
 
 type Trail { winding: Winding, route: List<Peg>, length: Int }
 
@@ -43,19 +33,30 @@ pub fn shortest(winding: Winding) -> List<Peg>? {
   none
 }
 
+// How many more moves to side pegs may be tried. Several searches can share one budget.
+pub type Budget = unlimited | tries(Int)
+
+// Uses up one try, or returns false if there's none left.
+fn Budget.spend(edit self) -> Bool {
+  :tries(left) = self else return true
+  if left <= 0 { return false }
+  self = :tries(left - 1)
+  true
+}
+
 // Every route that starts the next row when exactly `start` units of thread have been used. Only
 // ask this of a short turn, since a long one may have millions.
-pub fn arriving_at(winding: Winding, start: Int) -> List<List<Peg>> {
+pub fn all_arriving_at(winding: Winding, start: Int) -> List<List<Peg>> {
   claim every route in result {
     route.first() is some(peg) and can_reach_by(winding, peg, start)
   }
 
-  var tries = Int.max_value()
-  first_arriving_at(winding, start, edit tries)
+  var budget = Budget.unlimited
+  some_arriving_at(winding, start, edit budget)
 }
 
-// The first of those routes, as far as the search gets. Each move to a side peg uses up one try.
-pub fn first_arriving_at(winding: Winding, start: Int, edit tries: Int) -> List<List<Peg>> {
+// As many of those routes as are found before the budget runs out.
+pub fn some_arriving_at(winding: Winding, start: Int, edit budget: Budget) -> List<List<Peg>> {
   claim every route in result {
     route.first() is some(peg) and can_reach_by(winding, peg, start)
   }
@@ -67,9 +68,8 @@ pub fn first_arriving_at(winding: Winding, start: Int, edit tries: Int) -> List<
     slack = start - winding.used() - length
     if peg == goal {
       if slack == 0 { routes.push([peg]) }
-    } else if tries > 0 and is_within(peg, goal, slack) {
-      tries -= 1
-      for rest in first_arriving_at(led_to(copy winding, peg), start, edit tries) {
+    } else if is_within(peg, goal, slack) and budget.spend() {
+      for rest in some_arriving_at(led_to(copy winding, peg), start, edit budget) {
         routes.push([peg] + rest)
       }
     }

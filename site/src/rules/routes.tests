@@ -9,8 +9,15 @@ test "the shortest route goes round only if it has to" {
 test "a dead end has no route" { expect shortest(wound([at(-4, 3), at(-4, 9)])) is none }
 
 test "routes of one length are all found" {
-  expect arriving_at(wound([]), 9) == [[at(-4, 0), at(0, 3)], [at(-4, 3), at(0, 3)]]
-  expect arriving_at(wound([]), 10).is_empty()
+  expect all_arriving_at(wound([]), 9) == [[at(-4, 0), at(0, 3)], [at(-4, 3), at(0, 3)]]
+  expect all_arriving_at(wound([]), 10).is_empty()
+}
+
+test "a budget is spent on side pegs, and a search stops where it runs out" {
+  var budget = Budget.tries(1)
+  expect some_arriving_at(wound([]), 9, edit budget) == [[at(-4, 0), at(0, 3)]]
+  expect budget == :tries(0) and some_arriving_at(wound([]), 9, edit budget).is_empty()
+  expect some_arriving_at(wound([]), 3, edit budget) == [[at(0, 3)]]
 }
 
 type Hole = Int where 0 <= it < 9
@@ -27,6 +34,6 @@ test "both searches agree with trying every route" (holes: List<Hole>, first_mov
   lengths = all_starts(winding, 0)
   expect shortest(winding).map(route => led_along(winding, route).starts[0]) == lengths.min()
   for length in 0..30 {
-    expect arriving_at(winding, length).size == lengths.count(it => it == length)
+    expect all_arriving_at(winding, length).size == lengths.count(it => it == length)
   }
 }

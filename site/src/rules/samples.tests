@@ -15,9 +15,8 @@ import ./motif { Motif }
 import ./pattern { Pattern }
 import ./peg { Peg }
 import ./puzzle { Puzzle }
-import ./routes { led_to }
 import ./thread { Dye }
-import ./winding { Winding }
+import ./winding { Winding, led_to }
 
 pub fn at(x: Int, y: Int) -> Peg { Peg { x, y } }
 

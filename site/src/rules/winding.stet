@@ -189,6 +189,19 @@ pub fn Winding.lead(edit self, peg: Peg) {
   }
 }
 
+// The winding after one more move, which has to be a legal one.
+pub fn led_to(take winding: Winding, peg: Peg) -> Winding {
+  var next = winding
+  next.lead(peg) catch reason { panic("a move that was offered was refused: {reason.name}") }
+  next
+}
+
+pub fn led_along(take winding: Winding, route: [Peg]) -> Winding {
+  var next = winding
+  for peg in route { next = led_to(next, peg) }
+  next
+}
+
 // A move adds one stop, or at a row's first peg, that stop and the whole row.
 pub spec fn is_one_move_on(was: Winding, peg: Peg, now: Winding) -> Bool {
   stop = now.stops.get(was.stops.size) else return false
