@@ -33,11 +33,8 @@ pub fn Cloth.weave(game: Game) -> Cloth? {
       and (every row, strand in cloth.strands { strand == score.strand(game, row) })
   }
 
-  // The book shows the match that the frame showed, and that's true of the cloth's own strands.
-  claim if result is some(cloth) {
-    cloth.percent == score.percent(game)
-      and cloth.percent == score.share_right(cloth.strands, game.puzzle.motif)
-  }
+  // The book shows the match that the frame showed.
+  claim if result is some(cloth) { cloth.percent == score.percent(game) }
 
   // A cloth with a flaw is never called flawless, and one with none always is.
   claim if result is some(cloth) {

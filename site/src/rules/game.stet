@@ -22,7 +22,6 @@ pub fn Game.new(take puzzle: Puzzle) -> Game {
 
 // Winds a puzzle's thread round some pegs, as far as the first that the rules refuse.
 pub fn Game.replay(take puzzle: Puzzle, moves: [Peg]) -> Game {
-  claim result.puzzle.thread == puzzle.thread
   claim identical(result.puzzle, puzzle)
 
   // No saved move is lost, unless it or one before it isn't allowed.

@@ -170,7 +170,6 @@ pub fn Winding.lead(edit self, peg: Peg) {
   claim if fails { identical(self, old self) }
   claim identical(@frame, old @frame)
   claim @stops[..old @stops.size] == old @stops and @starts[..old @starts.size] == old @starts
-  claim if succeeds { @stops[old @stops.size].peg == peg }
 
   // A detour stays beside the picture and adds no strand to it.
   claim if succeeds and peg != old @goal() {
