@@ -6,6 +6,32 @@ import ./steps {
 
 with test_tabs
 
+test "the first game in README.md runs as shown" {
+  set_time_limit(120s)
+  (tab, gold) = (open_tab("/?pattern=eye"), css(".row-head.next text"))
+
+  // These are each row's keys, the gold peg's number before each key, and the match afterward.
+  for row, (keys, numbers, percent) in [
+    ("a c", "9 5", 14),
+    ("d x a", "11 7 4", 33),
+    ("a x e", "15 11 5", 66),
+    ("d z", "9 5", 85),
+    ("z x e", "13 8 5", 100),
+  ] {
+    var shown = List<Text>()
+    for key in keys.words() {
+      shown.extend(tab.texts(gold))
+      tab.press(key)
+    }
+
+    expect shown.join(" ") == numbers and figures(tab) == "{row + 1} of 5, {percent}%"
+  }
+
+  expect row_heads(tab) == "✓ ✓ ✓ ✓ ✓"
+  tab.click("Weave the cloth")
+  expect caption(tab) == "A flawless cloth, just as the dyer planned it."
+}
+
 test "before any move, the loose rows show the thread with no detours" {
   set_time_limit(120s)
   tab = open_tab("/")
