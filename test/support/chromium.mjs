@@ -24,8 +24,13 @@ const program = [CHROME, CHROME_PATH, "chromium", "google-chrome"].find(isInstal
 const profile = mkdtempSync(join(tmpdir(), "ikat-"));
 const flags = ["--headless", "--no-sandbox", "--remote-debugging-pipe", "--window-size=1280,1000"];
 const chromium = spawn(program, [...flags, `--user-data-dir=${profile}`], {
-  stdio: ["ignore", "ignore", "ignore", "pipe", "pipe"],
+  stdio: ["ignore", "ignore", "pipe", "pipe", "pipe"],
 });
+
+// Chromium's helper processes outlive it by a moment, and may still write to the profile. They share
+// its stderr, so "close" comes only when the last of them has gone, which "exit" doesn't wait for.
+const allHaveGone = new Promise(resolve => chromium.on("close", resolve));
+chromium.stderr.resume();
 
 // Each message of the DevTools protocol is JSON, and ends with a zero byte.
 const awaited = new Map();
@@ -134,6 +139,7 @@ export async function check(title, pattern, steps) {
 
 export async function finish() {
   server.close();
-  await new Promise(resolve => chromium.on("exit", resolve).kill());
-  rmSync(profile, { recursive: true, force: true, maxRetries: 10 });
+  chromium.kill();
+  await allHaveGone;
+  rmSync(profile, { recursive: true });
 }
